@@ -1,0 +1,29 @@
+// Short ways to write a workshop in a test. Each sample part's number is also its kind.
+import ./workshop { Amount, CatalogEntry, Donor, ModelYears, Name, Part, Repair, Workshop }
+
+pub fn entry(number: Name, kind: Name, from: Int = 1960, to: Int = 1990) -> CatalogEntry {
+  CatalogEntry { number, kind, fits: [ModelYears { model: "E61", from, to }] }
+}
+
+pub fn part(number: Name, take pieces: List<Part> = []) -> Part { Part { number, pieces } }
+
+pub fn job(id: Name, price: Amount, take needs: List<Name>) -> Repair {
+  Repair { id, serial: "S{id}", model: "E61", year: 1970, needs, warranty: false, price }
+}
+
+pub fn complete(serial: Name, resale: Amount, take parts: List<Part>) -> Donor {
+  Donor { serial, model: "E61", owner: :workshop, condition: :complete, resale, parts }
+}
+
+pub fn opened(serial: Name, take parts: List<Part>, resale: Amount = 0) -> Donor {
+  Donor { ..complete(serial, resale, parts), condition: :opened }
+}
+
+pub fn shop(
+  take repairs: List<Repair> = [],
+  take spares: List<Part> = [],
+  take donors: List<Donor> = [],
+) -> Workshop {
+  kinds: List<Name> = ["pump", "boiler", "group", "cam", "valve"]
+  Workshop { catalog: kinds.map(kind => entry(kind, kind)), repairs, spares, donors }
+}

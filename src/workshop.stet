@@ -1,0 +1,137 @@
+// What the owner enters: a catalog of what fits what, the repairs, the spares and the donors.
+import json { Json }
+import time
+import unicode
+
+pub type Euros = Decimal(2)
+pub type Amount = Euros where it >= 0
+pub type Name = Text where not it.is_blank(), "can't be blank"
+
+pub data Workshop {
+  catalog: List<CatalogEntry>,
+  repairs: List<Repair>,
+  spares: List<Part> = [],
+  donors: List<Donor> = [],
+}
+
+pub Workshop is Json
+
+// A part number, the kind of part that it is, such as "pump", and the machines that it fits.
+pub data CatalogEntry { number: Name, kind: Name, fits: List<ModelYears> }
+
+// Both years are included.
+pub data ModelYears { model: Name, from: Int, to: Int } where from <= to, "`from` is after `to`"
+
+pub data Repair {
+  id: Name,
+  serial: Name,
+  model: Name,
+  year: Int,
+  needs: List<Name>,  // Kinds of part. A kind is repeated if the job needs several.
+  warranty: Bool,
+  price: Amount,
+  promise: Promise? = none,
+}
+
+// `worth` is what keeping the promise is worth to the workshop, on top of the repair's price.
+pub data Promise { due: time.Date, worth: Amount }
+
+// One physical part. If it has pieces, it's an assembly.
+pub data Part { number: Name, condition: PartCondition = :good, pieces: List<Part> = [] }
+pub type PartCondition = good | broken | missing
+
+pub data Donor {
+  serial: Name,
+  model: Name,
+  owner: Owner,  // This has no default, so that leaving it out can't expose a customer's machine.
+  condition: DonorCondition,
+  resale: Amount,
+  parts: List<Part>,
+}
+
+pub type Owner = workshop | customer
+pub type DonorCondition = complete | opened
+
+// Entries that contradict each other, so that any plan would rest on a guess.
+pub type Mistake =
+  | repeated_number(Text)
+  | repeated_repair(Text)
+  | repeated_donor(Text)
+  | unknown_number(Text)
+  | complete_with_missing_part(Text)
+  | amounts_too_large
+
+pub Mistake is Shown {
+  fn text(self) -> Text {
+    match self {
+      :repeated_number(number) => "part {number} is in the catalog twice"
+      :repeated_repair(id) => "repair {id} is entered twice"
+      :repeated_donor(serial) => "donor {serial} is entered twice"
+      :unknown_number(number) => "part {number} isn't in the catalog"
+      :complete_with_missing_part(serial) => "donor {serial} is complete, but has a missing part"
+      :amounts_too_large => "the amounts are too large to add up"
+    }
+  }
+}
+
+// Reads a workshop from JSON. A misspelled field is refused, since it might have been a condition.
+pub fn read(source: [u8]) -> Workshop {
+  workshop = json.decode_strict<Workshop>(source)
+  workshop.validate()
+  workshop
+}
+
+pub fn Workshop.validate(self) fails Mistake {
+  var numbers = Set<Text>(), ids = Set<Text>(), serials = Set<Text>()
+  for entry in @catalog {
+    if not numbers.add(entry.number) { fail :repeated_number(entry.number) }
+  }
+
+  for repair in @repairs {
+    if not ids.add(repair.id) { fail :repeated_repair(repair.id) }
+  }
+
+  check_numbers(@spares, numbers)
+  for donor in @donors {
+    if not serials.add(serial_key(donor.serial)) { fail :repeated_donor(donor.serial) }
+    check_numbers(donor.parts, numbers)
+    if donor.condition is :complete and has_missing_part(donor.parts) {
+      fail :complete_with_missing_part(donor.serial)
+    }
+  }
+
+  @check_total()
+}
+
+fn check_numbers(parts: [Part], numbers: Set<Text>) fails Mistake {
+  for part in parts {
+    if not numbers.has(part.number) { fail :unknown_number(part.number) }
+    check_numbers(part.pieces, numbers)
+  }
+}
+
+fn has_missing_part(parts: [Part]) -> Bool {
+  parts.any(part => part.condition is :missing or has_missing_part(part.pieces))
+}
+
+// No amount is negative, so if their total fits, so does every sum that the planner makes.
+fn Workshop.check_total(self) fails Mistake {
+  amounts = @repairs.map(repair => repair.price)
+    + @repairs.filter_map(repair => repair.promise?.worth)
+    + @donors.map(donor => donor.resale)
+
+  var total: Euros = 0
+  for amount in amounts {
+    total = total.checked_add(amount) else fail :amounts_too_large
+  }
+}
+
+// Serials are copied from plates by hand, so "FA 61-0042" and "fa610042" are the same machine.
+pub fn serial_key(serial: Str) -> Text {
+  var key = ""
+  for char in unicode.name_key(serial).chars {
+    if char.is_digit() or unicode.is_letter(char) { key.push_char(char) }
+  }
+
+  key
+}

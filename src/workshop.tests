@@ -1,0 +1,62 @@
+import ./samples { complete, entry, job, opened, part, shop }
+
+const sample = `
+  {
+    "catalog": [
+      {"number": "P-1", "kind": "pump", "fits": [{"model": "E61", "from": 1961, "to": 1966}]}],
+    "repairs": [{"id": "R1", "serial": "7", "model": "E61", "year": 1964, "needs": ["pump"],
+      "warranty": false, "price": 120.50, "promise": {"due": "2027-02-01", "worth": 80}}],
+    "donors": [{"serial": "8", "model": "E61", "owner": "workshop", "condition": "opened",
+      "resale": 300, "parts": [{"number": "P-1", "condition": "broken"}]}]
+  }
+  `
+
+test "a workshop is read from JSON" {
+  workshop = read(sample)
+  expect workshop.repairs[0].price == 120.50
+  expect workshop.repairs[0].promise?.worth == 80
+  expect workshop.donors[0].parts == [Part { number: "P-1", condition: :broken }]
+}
+
+test "a field that's wrong, misspelled or left out is refused" {
+  (before, after) = each(
+    ("120.50", "-1"),
+    ("120.50", "120.505"),
+    ("1966", "1960"),
+    ("2027-02-01", "2027-02-30"),
+    (`"R1"`, `" "`),
+    (`"condition": "broken"`, `"conditon": "broken"`),
+    (`"owner": "workshop",`, ""),
+  )
+
+  expect read(sample.replace(before, after)) fails json.Error { .. }
+}
+
+test "nothing may be entered twice" {
+  pump = entry("P-1", "pump")
+  expect Workshop { catalog: [pump, pump], repairs: [] }.validate() fails :repeated_number("P-1")
+  expect shop([job("R1", 1, []), job("R1", 2, [])]).validate() fails :repeated_repair("R1")
+  expect shop(donors: [opened("FA 61-7", []), opened("fa617", [])])
+    .validate() fails :repeated_donor("fa617")
+}
+
+test "every part and piece has to be in the catalog" {
+  group = part("group", [part("lever")])
+  expect shop(spares: [group]).validate() fails :unknown_number("lever")
+  expect shop(donors: [opened("D1", [group])]).validate() fails :unknown_number("lever")
+}
+
+test "only an opened donor may have a missing piece" {
+  group = part("group", [Part { number: "cam", condition: :missing }])
+  shop(donors: [opened("D1", [group])]).validate()
+  expect shop(donors: [complete("D1", 1, [group])]).validate() fails :complete_with_missing_part(
+    "D1"
+  )
+}
+
+test "amounts that would overflow are refused" {
+  huge: Amount = 90_000_000_000_000_000
+  shop([job("R1", huge, [])]).validate()
+  expect shop([job("R1", huge, [])], donors: [complete("D1", huge, [])])
+    .validate() fails :amounts_too_large
+}
