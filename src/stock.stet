@@ -1,0 +1,94 @@
+// The parts that a plan may use, as one flat list.
+import ./workshop { CatalogEntry, Donor, Euros, Part, Repair, Workshop, serial_key }
+
+// Where a part is. `donor` is a position in the workshop's donors, or none for the spares. `path`
+// is a position in that list of parts, followed by one for each step down into an assembly.
+pub data Location { donor: Int?, path: List<Int> }
+
+// A part that works, along with all of its pieces. Those come right after it in the stock, up to
+// but not including `end`.
+pub data Item {
+  location: Location,
+  entry: Int,      // Its position in the catalog.
+  assembly: Int?,  // The item that it's a piece of, unless that assembly can't be used whole.
+  end: Int,
+}
+
+pub type Stock {
+  pub readonly items: List<Item>,
+  pub readonly by_entry: List<List<Int>>,  // The items of each catalog entry.
+  pub readonly ranks: List<Int>,           // Of two items that fit, the lower rank is used first.
+}
+
+// The workshop has to be valid.
+pub fn Stock.new(workshop: Workshop) -> Stock {
+  var entries = Map<Text, Int>()
+  for at, entry in workshop.catalog { entries[entry.number] = at }
+
+  var stock = Stock { items: [], by_entry: List.filled(entries.size, List<Int>()), ranks: [] }
+  stock.add(workshop.spares, Location { donor: none, path: [] }, none, entries)
+  for at, donor in workshop.donors {
+    if belongs_to_customer(donor, workshop.repairs) { continue }
+    stock.add(donor.parts, Location { donor: at, path: [] }, none, entries)
+  }
+
+  order = List
+    .filled_by(stock.items.size, at => at)
+    .sorted_by(at => preference(stock.items[at], workshop.donors))
+  stock.ranks = List.filled(order.size, 0)
+  for rank, at in order { stock.ranks[at] = rank }
+  stock
+}
+
+fn Stock.add(edit self, parts: [Part], inside: Location, assembly: Int?, entries: Map<Text, Int>) {
+  // Sorting makes two equal assemblies look the same, whatever order their pieces were entered in.
+  for at in List.filled_by(parts.size, at => at).sorted_by(at => parts[at].number[..]) {
+    part = parts[at]
+    location = Location { ..inside, path: inside.path + [at] }
+    if is_sound(part) {
+      entry = entries.get(part.number) else panic("a valid workshop's parts are in its catalog")
+      item = @items.size
+      @items.push(Item { location, entry, assembly, end: item })
+      @by_entry[entry].push(item)
+      @add(part.pieces, location, item, entries)
+      @items[item].end = @items.size
+    } else if part.condition is not :missing {
+      @add(part.pieces, location, none, entries)
+    }
+  }
+}
+
+// The items that could meet a repair's need for one kind of part, best first.
+pub fn Stock.fitting(self, catalog: [CatalogEntry], kind: Str, repair: Repair) -> List<Int> {
+  var found = List<Int>()
+  for at, entry in catalog {
+    if entry.kind == kind and fits(entry, repair) { found.extend(@by_entry[at]) }
+  }
+
+  found.sorted_by(item => @ranks[item])
+}
+
+fn fits(entry: CatalogEntry, repair: Repair) -> Bool {
+  entry.fits.any(years => years.model == repair.model and years.from <= repair.year <= years.to)
+}
+
+fn is_sound(part: Part) -> Bool { part.condition is :good and part.pieces.all(is_sound) }
+
+// A machine that's in for repair is a customer's, even if it was entered as the workshop's too.
+pub fn belongs_to_customer(donor: Donor, repairs: [Repair]) -> Bool {
+  key = serial_key(donor.serial)
+  donor.owner is :customer or repairs.any(repair => serial_key(repair.serial) == key)
+}
+
+// Spares come first, then opened donors, then complete ones. Within each, a part that would spoil a
+// good assembly comes last, and a cheaper donor comes before a dearer one.
+fn preference(item: Item, donors: [Donor]) -> (Int, Bool, Euros) {
+  spoils_assembly = item.assembly is not none
+  donor = donors[item.location.donor else return (0, spoils_assembly, 0)]
+  tier = match donor.condition {
+    :opened => 1
+    :complete => 2
+  }
+
+  (tier, spoils_assembly, donor.resale)
+}
