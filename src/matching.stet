@@ -1,0 +1,157 @@
+// Gives each need an item of its own, and never uses both an assembly and one of its pieces.
+//
+// A *demand* is a list of the items that fit. Needs that the same items fit share one demand, and
+// hold one item each. An item that's held may later be swapped for another, to make room.
+import ./stock { Stock }
+
+pub type Matching {
+  stock: read Stock,
+  demands: [List<Int>],
+  kept_whole: Set<Int>,              // Donors that nothing may be taken from.
+  pub readonly holders: List<Int?>,  // For each item, the demand that holds it.
+  is_banned: List<Bool>,             // For each item, whether the search has ruled it out.
+  changes: List<(Int, Int?)> = [],   // Each item that changed hands and who had it, for undoing.
+  visited_in: List<Int>,             // For each demand, the last search that visited it.
+  search: Int = 0,
+}
+
+// A demand that lists an item has to list every item of the same catalog entry, best first.
+pub fn Matching.new(stock: Stock, demands: [List<Int>], take kept_whole: Set<Int>) -> Matching {
+  var is_banned = List.filled(stock.items.size, true)
+  for items in demands {
+    for item in items { is_banned[item] = false }
+  }
+
+  holders: List<Int?> = List.filled(stock.items.size, none)
+  Matching {
+    stock,
+    demands,
+    kept_whole,
+    holders,
+    is_banned,
+    visited_in: List.filled(demands.size, 0),
+  }
+}
+
+// Finds one more item for each of these demands, if there's any way to. Otherwise it changes
+// nothing, so that a job never holds only some of its parts.
+pub fn Matching.add(edit self, needs: [Int]) -> Bool {
+  @changes.clear()
+  if needs.all(demand => @settle([demand])) { return true }
+  @undo_to(0)
+  false
+}
+
+// Places these demands as if items couldn't overlap, and then resolves any overlap by trying its
+// assembly both whole and in pieces. If that fails, the caller has to undo the changes.
+fn Matching.settle(edit self, unplaced: [Int]) -> Bool {
+  if not unplaced.all(demand => @place(demand)) { return false }
+  assembly = @contested_assembly() else return true
+  pieces = List.filled_by(@stock.items[assembly].end - assembly - 1, at => assembly + 1 + at)
+
+  // If any of its twins could stay whole, then this one could in its place. So once that has
+  // failed, they can all be split at once, and n twins take n tries where they'd have taken 2^n.
+  @settle_without(pieces) or @settle_without(@twins(assembly))
+}
+
+fn Matching.settle_without(edit self, items: [Int]) -> Bool {
+  mark = @changes.size
+  newly_banned = items.filter(item => not @is_banned[item])
+  var evicted = List<Int>()
+  for item in newly_banned {
+    @is_banned[item] = true
+    if @holders[item] is some(demand) {
+      evicted.push(demand)
+      @hand_over(item, none)
+    }
+  }
+
+  is_settled = @settle(evicted)
+  for item in newly_banned { @is_banned[item] = false }
+  if not is_settled { @undo_to(mark) }
+  is_settled
+}
+
+fn Matching.place(edit self, demand: Int) -> Bool {
+  @search += 1
+  @augment(demand)
+}
+
+// Takes a free item, or else one whose holder can move to another: an augmenting path.
+fn Matching.augment(edit self, demand: Int) -> Bool {
+  if @visited_in[demand] == @search { return false }
+  @visited_in[demand] = @search
+  items = @demands[demand]
+  found = items.find_where(item => @is_allowed(item) and @is_free(item))
+    else items.find_where(item => @is_allowed(item) and @vacate(item))
+  @hand_over(items[found else return false], demand)
+  true
+}
+
+fn Matching.vacate(edit self, item: Int) -> Bool {
+  holder = @holders[item] else return true
+  @augment(holder)
+}
+
+fn Matching.is_allowed(self, item: Int) -> Bool {
+  not @is_banned[item]
+    and not (@stock.items[item].location.donor is some(donor) and @kept_whole.has(donor))
+}
+
+fn Matching.is_free(self, item: Int) -> Bool { @holders[item] is none and not @overlaps(item) }
+
+// Whether one of this item's pieces is held, or an assembly that it's in.
+fn Matching.overlaps(self, item: Int) -> Bool {
+  var inner = item
+  while @stock.items[inner].assembly is some(outer) {
+    if @holders[outer] is not none { return true }
+    inner = outer
+  }
+
+  @holders[item + 1..@stock.items[item].end].any(holder => holder is not none)
+}
+
+// The outermost assembly that's still allowed around two held items that overlap. There were none
+// before this job, so one of the two has changed hands.
+fn Matching.contested_assembly(self) -> Int? {
+  (item, _) = try @changes.last_where(((item, _)) => @holders[item] is not none and @overlaps(item))
+  @outermost_allowed(item)
+}
+
+fn Matching.outermost_allowed(self, item: Int) -> Int {
+  var outermost = item, inner = item
+  while @stock.items[inner].assembly is some(outer) {
+    if @is_allowed(outer) { outermost = outer }
+    inner = outer
+  }
+
+  outermost
+}
+
+// The assemblies that could trade places with this one in any solution, including itself.
+fn Matching.twins(self, assembly: Int) -> List<Int> {
+  @stock.by_entry[@stock.items[assembly].entry].filter(other => {
+    @outermost_allowed(other) == other and @are_alike(assembly, other)
+  })
+}
+
+fn Matching.are_alike(self, first: Int, second: Int) -> Bool {
+  items = @stock.items
+  for offset in 0..items[first].end - first {
+    (a, b) = (first + offset, second + offset)
+    if items[a].entry != items[b].entry or items[a].end - a != items[b].end - b { return false }
+    if @is_allowed(a) != @is_allowed(b) { return false }
+  }
+
+  true
+}
+
+fn Matching.hand_over(edit self, item: Int, holder: Int?) {
+  @changes.push((item, @holders[item]))
+  @holders[item] = holder
+}
+
+fn Matching.undo_to(edit self, mark: Int) {
+  for (item, holder) in reverse @changes[mark..] { @holders[item] = holder }
+  @changes.truncate(mark)
+}
