@@ -42,6 +42,34 @@ pub fn Matching.add(edit self, needs: [Int]) -> Bool {
   false
 }
 
+// Making room can leave a need with a worse item than it has to have. This trades held items for
+// free ones of a lower rank, directly or through other needs, until no such trade is left.
+pub fn Matching.prefer_better_items(edit self) {
+  loop {
+    var has_traded = false
+    for item in 0..@holders.size {
+      if @holders[item] is some(demand) and @trade_up(item, demand) { has_traded = true }
+    }
+
+    if not has_traded { return }
+  }
+}
+
+fn Matching.trade_up(edit self, item: Int, demand: Int) -> Bool {
+  @changes.clear()
+  @hand_over(item, none)
+  bans = List.filled_by(@holders.size, other => {
+    @holders[other] is none and (@stock.ranks[other] >= @stock.ranks[item] or @overlaps(other))
+  })
+
+  // A path takes just one new item, so it can't bring in two that overlap each other.
+  usual_bans = replace(edit @is_banned, bans)
+  has_traded = @place(demand)
+  @is_banned = usual_bans
+  if not has_traded { @undo_to(0) }
+  has_traded
+}
+
 // Places these demands as if items couldn't overlap, and then resolves any overlap by trying its
 // assembly both whole and in pieces. If that fails, the caller has to undo the changes.
 fn Matching.settle(edit self, unplaced: [Int]) -> Bool {

@@ -1,5 +1,6 @@
 // Short ways to write a workshop in a test. Each sample part's number is also its kind.
-import ./workshop { Amount, CatalogEntry, Donor, ModelYears, Name, Part, Repair, Workshop }
+import time
+import ./workshop { Amount, CatalogEntry, Donor, ModelYears, Name, Part, Promise, Repair, Workshop }
 
 pub fn entry(number: Name, kind: Name, from: Int = 1960, to: Int = 1990) -> CatalogEntry {
   CatalogEntry { number, kind, fits: [ModelYears { model: "E61", from, to }] }
@@ -9,6 +10,13 @@ pub fn part(number: Name, take pieces: List<Part> = []) -> Part { Part { number,
 
 pub fn job(id: Name, price: Amount, take needs: List<Name>) -> Repair {
   Repair { id, serial: "S{id}", model: "E61", year: 1970, needs, warranty: false, price }
+}
+
+pub fn under_warranty(repair: Repair) -> Repair { Repair { ..repair, warranty: true } }
+
+pub fn promised(repair: Repair, date: Str, worth: Amount) -> Repair {
+  due = time.Date.read(date) else panic("the test gives a date")
+  Repair { ..repair, promise: Promise { due, worth } }
 }
 
 pub fn complete(serial: Name, resale: Amount, take parts: List<Part>) -> Donor {

@@ -1,0 +1,74 @@
+// The order in which repairs get parts, and which of them a given set of donors can finish.
+import ./matching { Matching }
+import ./stock { Stock }
+import ./workshop { Euros, Repair, Workshop }
+
+// What finishing a repair is worth: its price, and its promise if it has one.
+pub fn worth(repair: Repair) -> Euros {
+  if repair.promise is some(promise) { repair.price + promise.worth } else { repair.price }
+}
+
+// The repairs' positions, first served first. Warranty jobs lead. Within each group the job that's
+// worth more goes first, then the one that was promised sooner, then the one entered first.
+pub fn serving_order(repairs: [Repair]) -> List<Int> {
+  claim every i in 0..result.size {
+    every j in i..result.size {
+      repairs[result[i]].warranty or not repairs[result[j]].warranty
+    }
+  }
+
+  claim every at in 0..repairs.size { result.has(at) }
+
+  ranked = List.filled_by(repairs.size, at => at).sorted_by(at => urgency(repairs[at]))
+  ranked.filter(at => repairs[at].warranty) + ranked.filter(at => not repairs[at].warranty)
+}
+
+// Lower is more urgent.
+fn urgency(repair: Repair) -> (Euros, Bool, Int, Int, Int) {
+  due = repair.promise?.due else return (-worth(repair), true, 0, 0, 0)
+  (-worth(repair), false, due.year, due.month, due.day)
+}
+
+// `repair` is a position in the workshop's repairs, and `needs` has a demand for each of its needs.
+pub data Job { repair: Int, worth: Euros, needs: List<Int> }
+
+pub type Queue {
+  pub readonly stock: Stock,
+  pub readonly demands: List<List<Int>>,
+  pub readonly jobs: List<Job>,
+}
+
+// The workshop has to be valid.
+pub fn Queue.new(workshop: Workshop) -> Queue {
+  stock = Stock(workshop)
+  var demands = Map<List<Int>, Int>()
+  jobs = serving_order(workshop.repairs).map(at => {
+    repair = workshop.repairs[at]
+    needs = repair.needs.map(kind => {
+      next = demands.size
+      demands.get_or_insert(stock.fitting(workshop.catalog, kind, repair), next)
+    })
+
+    Job { repair: at, worth: worth(repair), needs }
+  })
+
+  Queue { stock, demands: demands.keys(), jobs }
+}
+
+// Goes down the queue, and finishes each job that can be finished along with those before it.
+// Returns the parts for each job, in the order of its needs, or none if it has to wait.
+pub fn Queue.serve(self, kept_whole: Set<Int>) -> List<List<Int>?> {
+  var matching = Matching(@stock, @demands, kept_whole)
+  is_finished = @jobs.map(job => matching.add(job.needs))
+  matching.prefer_better_items()
+
+  var held = List.filled(@demands.size, List<Int>())
+  for item, holder in matching.holders {
+    if holder is some(demand) { held[demand].push(item) }
+  }
+
+  List.filled_by(@jobs.size, at => {
+    if not is_finished[at] { return none }
+    @jobs[at].needs.map(demand => held[demand].pop() else panic("a finished job's needs are met"))
+  })
+}
