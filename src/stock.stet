@@ -44,7 +44,7 @@ fn Stock.add(edit self, parts: [Part], inside: Location, assembly: Int?, entries
   // Sorting makes two equal assemblies look the same, whatever order their pieces were entered in.
   for at in List.filled_by(parts.size, at => at).sorted_by(at => parts[at].number[..]) {
     part = parts[at]
-    location = Location { ..inside, path: inside.path + [at] }
+    location = Location { ..inside, path: (copy inside.path) + [at] }
     if is_sound(part) {
       entry = entries.get(part.number) else panic("a valid workshop's parts are in its catalog")
       item = @items.size

@@ -1,0 +1,31 @@
+// The planner's answer. It refers to repairs, donors and parts by their positions in the workshop.
+import ./stock { Location }
+
+// There's an outcome for each repair, in the order that they were entered.
+pub data Plan { outcomes: List<Outcome> }
+
+pub type Outcome =
+  | finished(List<Location>)  // A part for each of the repair's needs, in the same order.
+  | waiting
+
+// One part's move, to meet the repair's need at position `need`.
+pub data Transfer { from: Location, repair: Int, need: Int }
+
+// Every part that moves, by source: the spares and then each donor, with parts in their own order.
+pub fn Plan.transfers(self) -> List<Transfer> {
+  var transfers = List<Transfer>()
+  for repair, outcome in @outcomes {
+    for need, from in outcome.parts() { transfers.push(Transfer { from, repair, need }) }
+  }
+
+  transfers.sorted_by(transfer => (transfer.from.donor else -1, transfer.from.path[..]))
+}
+
+pub fn Outcome.parts(self) -> [Location] {
+  match self {
+    :finished(parts) => parts
+    :waiting => []
+  }
+}
+
+pub fn Plan.parts(self) -> List<Location> { @outcomes.flat_map(outcome => copy outcome.parts()) }

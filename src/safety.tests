@@ -1,0 +1,56 @@
+import ./samples { job, opened, part, shop }
+
+fn spare(take path: List<Int>) -> Location { Location { donor: none, path } }
+fn in_donor(donor: Int, take path: List<Int>) -> Location { Location { donor, path } }
+
+// Whether it's safe to give these parts to one repair with these needs.
+fn accepts(needs: [Str], take parts: List<Location>, year: Int = 1970, model: Str = "E61") -> Bool {
+  group = part("group", [part("cam")])
+  spares = [
+    part("pump"),
+    group,
+    Part { ..group, condition: :missing },
+    part("group", [Part { number: "cam", condition: :broken }]),
+  ]
+
+  donors = [
+    opened("ours", [part("pump")]),
+    Donor { ..opened("stored", [part("pump")]), owner: :customer },
+    opened("s-r", [part("pump")]),
+  ]
+
+  repair = Repair { ..job("R", 1, needs.map(kind => "{kind}")), year, model }
+  is_safe(shop([repair], spares, donors), Plan { outcomes: [:finished(parts)] })
+}
+
+test "a good plan passes" {
+  expect accepts(["pump", "cam", "pump"], [spare([0]), spare([1, 0]), in_donor(0, [0])])
+  expect accepts(["group"], [spare([1])], each(1960, 1990))
+  expect is_safe(shop([job("R", 1, ["pump"])]), Plan { outcomes: [:waiting] })
+}
+
+test "a part can't be used twice, or along with its assembly" {
+  expect not accepts(["pump", "pump"], [spare([0]), spare([0])])
+  expect not accepts(["group", "cam"], [spare([1]), spare([1, 0])])
+  expect not accepts(["cam", "group"], [spare([1, 0]), spare([1])])
+
+  workshop = shop([job("A", 1, ["pump"]), job("B", 1, ["pump"])], [part("pump")])
+  expect not is_safe(workshop, Plan {
+    outcomes: [:finished([spare([0])]), :finished([spare([0])])],
+  })
+}
+
+test "a part has to be there, work and fit" {
+  expect not accepts(["pump"], [each(spare([]), spare([9]), spare([0, 0]), in_donor(9, [0]))])
+  expect not accepts(["cam"], [each(spare([0]), spare([2, 0]), spare([3, 0]))])
+  expect not accepts(["group"], [each(spare([2]), spare([3]))])
+  expect not accepts(["pump"], [spare([0])], each(1959, 1991))
+  expect not accepts(["pump"], [spare([0])], model: "Lambro")
+}
+
+test "a customer's part is refused" { expect not accepts(["pump"], [in_donor(each(1, 2), [0])]) }
+
+test "a job can't get only some of its parts, or be left out" {
+  expect not accepts(["pump", "boiler"], [spare([0])])
+  expect not is_safe(shop([job("R", 1, [])]), Plan { outcomes: [] })
+}
