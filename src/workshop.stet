@@ -81,6 +81,11 @@ pub fn read(source: [u8]) -> Workshop {
   workshop
 }
 
+// The parts of the donor at this position, or the spares if it's none.
+pub fn Workshop.parts_of(self, donor: Int?) -> [Part] {
+  if donor is some(at) { @donors[at].parts } else { @spares }
+}
+
 pub fn Workshop.validate(self) fails Mistake {
   var numbers = Set<Text>(), ids = Set<Text>(), serials = Set<Text>()
   for entry in @catalog {

@@ -1,0 +1,78 @@
+// A plan as a work sheet for the bench.
+import printf
+import ./plan { Plan, Transfer }
+import ./queue { serving_order, worth }
+import ./stock { belongs_to_customer }
+import ./workshop { Donor, Repair, Workshop }
+
+// The plan has to be one that was made for this workshop.
+pub fn render(workshop: Workshop, plan: Plan) -> Text {
+  transfers = plan.transfers()
+  from_spares = transfers.filter(transfer => transfer.from.donor is none)
+  var finished = List<Text>(), waiting = List<Text>()
+  for at in serving_order(workshop.repairs) {
+    title = repair_title(workshop.repairs[at])
+    match plan.outcomes[at] {
+      :finished(_) => finished.push(title)
+      :waiting => waiting.push(title)
+    }
+  }
+
+  var sections: List<Text> = [
+    section("Dismantling list", dismantling_list(workshop, transfers)),
+    section("From the spares", from_spares.map(transfer => transfer_line(workshop, transfer))),
+    section("Repairs that get all their parts", finished),
+    section("Still waiting", waiting),
+  ]
+
+  set_aside = workshop.donors.filter(donor => belongs_to_customer(donor, workshop.repairs))
+  if not set_aside.is_empty() {
+    sections.push(section("Customers' machines, not used as donors", set_aside.map(donor_title)))
+  }
+
+  sections.join("\n")
+}
+
+fn section(heading: Str, lines: [Text]) -> Text {
+  if lines.is_empty() { return "{heading}\n  none\n" }
+
+  // A line break in a name could otherwise pass for an instruction to strip something.
+  "{heading}\n" + lines.map(line => "  {printf.replace_control_chars(line)}\n").join("")
+}
+
+fn dismantling_list(workshop: Workshop, transfers: [Transfer]) -> List<Text> {
+  var lines = List<Text>()
+  for from_one_source in transfers.chunks_by(transfer => transfer.from.donor) {
+    donor = workshop.donors[from_one_source[0].from.donor else continue]
+    lines.push(match donor.condition {
+      :opened => "{donor_title(donor)}: already opened"
+      :complete => "{donor_title(donor)}: BREAK UP this complete machine, worth €{donor.resale}"
+    })
+
+    for transfer in from_one_source { lines.push("  {transfer_line(workshop, transfer)}") }
+  }
+
+  lines
+}
+
+// Positions count from 1, and tell apart two parts that have the same number.
+fn transfer_line(workshop: Workshop, transfer: Transfer) -> Text {
+  var parts = workshop.parts_of(transfer.from.donor), steps = List<Text>()
+  for at in transfer.from.path {
+    steps.push("#{at + 1} {parts[at].number}")
+    parts = parts[at].pieces[..]
+  }
+
+  repair = workshop.repairs[transfer.repair]
+  note = if parts.is_empty() { "" } else { ", with all its pieces" }
+  "{steps.join(" > ")} ({repair.needs[transfer.need]}{note}) -> {repair.id}"
+}
+
+fn donor_title(donor: Donor) -> Text { "{donor.serial}, {donor.model}" }
+
+fn repair_title(repair: Repair) -> Text {
+  var title = "{repair.id}, {repair.model} {repair.year}, worth €{worth(repair)}"
+  if repair.warranty { title.add(", warranty") }
+  if repair.promise is some(promise) { title.add(", promised for {promise.due}") }
+  title
+}
