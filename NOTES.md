@@ -11,6 +11,6 @@
 2. A repair only gets parts that are there, that work, and that fit its machine's model and year.
 3. Nothing is taken from a customer's machine.
 4. Nothing is taken for a job that would still be missing a part.
-5. A warranty job never waits because a paying job got its part.
+5. A warranty job never waits because of a paying job: if it would be finished with no paying jobs in the shop, it's finished.
 6. A complete machine is broken up only if the repairs that this adds are worth more than it is.
 7. No part is pulled from a complete machine while a spare or an opened donor has a free one that fits.

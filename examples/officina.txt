@@ -1,17 +1,20 @@
 Dismantling list
   FA-1042, Faema E61: already opened
     #1 GR-61 > #2 VLV-4 (valve) -> Ferri
+  FA-5566, Faema E61: BREAK UP this complete machine, worth €1400.00
+    #1 GR-61 (group head, with all its pieces) -> Greco
+    #2 BLR-11 (boiler) -> Conti
 
 From the spares
   #1 PMP-A (pump) -> Rossi
 
 Repairs that get all their parts
   Rossi, Faema E61 1963, worth €300.00, warranty, promised for 2027-01-20
+  Conti, Faema E61 1970, worth €900.00
+  Greco, Faema E61 1968, worth €700.00, promised for 2027-02-05
   Ferri, Gaggia Orione 1969, worth €120.00
 
 Still waiting
-  Conti, Faema E61 1970, worth €900.00
-  Greco, Faema E61 1968, worth €700.00, promised for 2027-02-05
   Villa, Faema E61 1973, worth €700.00
   Bianchi, Faema E61 1962, worth €650.00
   Marino, Gaggia Orione 1972, worth €400.00

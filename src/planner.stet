@@ -1,4 +1,5 @@
 // The library's entry point.
+import ./breakup
 import ./plan { Outcome, Plan }
 import ./queue { Queue }
 import ./safety
@@ -17,11 +18,7 @@ pub fn make_plan(workshop: Workshop) -> Plan {
 
 fn propose(workshop: Workshop) -> Plan {
   queue = Queue(workshop)
-  var kept_whole = Set<Int>()
-  for at, donor in workshop.donors {
-    if donor.condition is :complete { kept_whole.add(at) }
-  }
-
+  kept_whole = breakup.choose(queue, workshop.donors)
   var outcomes = List.filled(workshop.repairs.size, Outcome.waiting)
   for at, parts in queue.serve(kept_whole) {
     items = parts else continue

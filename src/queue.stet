@@ -30,7 +30,7 @@ fn urgency(repair: Repair) -> (Euros, Bool, Int, Int, Int) {
 }
 
 // `repair` is a position in the workshop's repairs, and `needs` has a demand for each of its needs.
-pub data Job { repair: Int, worth: Euros, needs: List<Int> }
+pub data Job { repair: Int, warranty: Bool, worth: Euros, needs: List<Int> }
 
 pub type Queue {
   pub readonly stock: Stock,
@@ -49,14 +49,27 @@ pub fn Queue.new(workshop: Workshop) -> Queue {
       demands.get_or_insert(stock.fitting(workshop.catalog, kind, repair), next)
     })
 
-    Job { repair: at, worth: worth(repair), needs }
+    Job { repair: at, warranty: repair.warranty, worth: worth(repair), needs }
   })
 
   Queue { stock, demands: demands.keys(), jobs }
 }
 
-// Goes down the queue, and finishes each job that can be finished along with those before it.
-// Returns the parts for each job, in the order of its needs, or none if it has to wait.
+// Goes down the first `count` jobs, and finishes each one that can be finished along with those
+// before it. Returns whether each was.
+pub fn Queue.finishes(self, count: Int, kept_whole: Set<Int>) -> List<Bool> {
+  var matching = Matching(@stock, @demands, kept_whole)
+  @jobs[..count].map(job => matching.add(job.needs))
+}
+
+// Whether a job could be finished if it had every spare and every donor to itself.
+pub fn Queue.is_possible(self, needs: [Int]) -> Bool {
+  var matching = Matching(@stock, @demands, Set())
+  matching.add(needs)
+}
+
+// Finishes the same jobs as `finishes`. Returns the items for each job in the order of its needs,
+// or none if it has to wait.
 pub fn Queue.serve(self, kept_whole: Set<Int>) -> List<List<Int>?> {
   var matching = Matching(@stock, @demands, kept_whole)
   is_finished = @jobs.map(job => matching.add(job.needs))

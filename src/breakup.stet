@@ -1,0 +1,85 @@
+// Chooses the complete donors to break up, for the greatest gain: what the finished repairs are
+// worth, less what those machines would have sold for.
+import ./queue { Queue }
+import ./workshop { Donor, Euros }
+
+// Returns the complete donors that stay whole.
+pub fn choose(queue: Queue, donors: [Donor]) -> Set<Int> {
+  // The warranty jobs are planned alone first. Otherwise it could pay to keep a cheap machine whole
+  // just so that a warranty job stays unfinished, and leaves its other parts to a paying job.
+  warranty = Search(queue, donors, queue.jobs.count(job => job.warranty), [])
+  for_warranty = warranty.best_from([])
+  assured = queue.finishes(warranty.job_count, warranty.kept_whole(for_warranty))
+
+  everyone = Search(queue, donors, queue.jobs.size, assured)
+  everyone.kept_whole(everyone.best_from(for_warranty))
+}
+
+data Choice { broken_up: List<Int>, gain: Euros }
+
+// A machine has to earn more than it costs, so on a tie it stays whole.
+fn Choice.beats(self, other: Choice) -> Bool {
+  @gain > other.gain or (@gain == other.gain and @broken_up.size < other.broken_up.size)
+}
+
+type Search {
+  queue: read Queue,
+  donors: [Donor],
+  job_count: Int,   // Only this many jobs count, from the head of the queue.
+  assured: [Bool],  // Which of the first jobs have to be finished.
+  // The complete donors that have a part for a possible job, cheapest first.
+  candidates: List<Int>,
+  ceiling: Euros,  // What all the possible jobs are worth.
+}
+
+fn Search.new(queue: Queue, donors: [Donor], job_count: Int, assured: [Bool]) -> Search {
+  possible = queue.jobs[..job_count].filter(job => queue.is_possible(job.needs))
+  var wanted = Set<Int>()
+  for demand in Set.of(possible.flat_map(job => job.needs)) {
+    wanted.extend(queue.demands[demand].filter_map(item => queue.stock.items[item].location.donor))
+  }
+
+  candidates = wanted.keys()
+    .filter(at => donors[at].condition is :complete)
+    .sorted_by(at => (donors[at].resale, at))
+  Search { queue, donors, job_count, assured, candidates, ceiling: possible.sum(job => job.worth) }
+}
+
+// Returns the donors to break up. Those in `start` have to be enough for the assured jobs.
+fn Search.best_from(self, start: [Int]) -> List<Int> {
+  var best = @evaluate(start) else panic("the assured jobs were finished with these donors")
+  @try_every_set([], @candidates, edit best)
+  best.broken_up
+}
+
+// Tries `chosen` with each subset of `rest`.
+fn Search.try_every_set(self, chosen: [Int], rest: [Int], edit best: Choice) {
+  if @ceiling - @cost(chosen) < best.gain { return }
+  if @evaluate(chosen) is some(choice) and choice.beats(best) { best = choice }
+  for at, donor in rest { @try_every_set(chosen + [donor], rest[at + 1..], edit best) }
+}
+
+// Returns none if an assured job would be left waiting.
+fn Search.evaluate(self, broken_up: [Int]) -> Choice? {
+  var gain = -@cost(broken_up)
+  for at, is_finished in @queue.finishes(@job_count, @kept_whole(broken_up)) {
+    if is_finished {
+      gain += @queue.jobs[at].worth
+    } else if @assured.get(at) is some(true) {
+      return none
+    }
+  }
+
+  Choice { broken_up, gain }
+}
+
+fn Search.cost(self, broken_up: [Int]) -> Euros { broken_up.sum(at => @donors[at].resale) }
+
+fn Search.kept_whole(self, broken_up: [Int]) -> Set<Int> {
+  var kept = Set<Int>()
+  for at, donor in @donors {
+    if donor.condition is :complete and not broken_up.has(at) { kept.add(at) }
+  }
+
+  kept
+}

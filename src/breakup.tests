@@ -1,0 +1,73 @@
+import ./samples { complete, job, opened, part, promised, shop, under_warranty }
+import ./workshop { Repair, Workshop }
+
+fn broken_up(workshop: Workshop) -> List<Text> {
+  kept_whole = choose(Queue(workshop), workshop.donors)
+  var serials = List<Text>()
+  for at, donor in workshop.donors {
+    if donor.condition is :complete and not kept_whole.has(at) { serials.push(donor.serial) }
+  }
+
+  serials
+}
+
+test "a repair has to be worth more than the machine, even under warranty" {
+  donors = [complete("D", 1000, [part("pump")])]
+  warranty = each(false, true)
+  repair = job("R", 1000, ["pump"])
+  expect broken_up(shop([Repair { ..repair, warranty }], [], donors)) == []
+  expect broken_up(shop([Repair { ..repair, warranty, price: 1000.01 }], [], donors)) == ["D"]
+}
+
+test "a promise can tip the balance" {
+  repair = promised(job("R", 900, ["pump"]), "2027-02-01", 200)
+  expect broken_up(shop([repair], [], [complete("D", 1000, [part("pump")])])) == ["D"]
+}
+
+test "repairs can justify a machine together" {
+  repairs = [job("A", 600, ["pump"]), job("B", 600, ["boiler"])]
+  expect broken_up(shop(repairs, [], [complete("D", 1000, [part("pump"), part("boiler")])]))
+    == ["D"]
+}
+
+test "a repair that an opened donor can finish doesn't help to justify a machine" {
+  repairs = [job("A", 600, ["pump"]), job("B", 600, ["boiler"])]
+  donors = [complete("D", 1000, [part("pump"), part("boiler")]), opened("O", [part("pump")], 5000)]
+  expect broken_up(shop(repairs, [], donors)) == []
+}
+
+test "a repair that needs two machines has to pay for both" {
+  donors = [complete("P", 600, [part("pump")]), complete("B", 600, [part("boiler")])]
+  expect broken_up(shop([job("R", 1000, ["pump", "boiler"])], [], donors)) == []
+  expect broken_up(shop([job("R", 1300, ["pump", "boiler"])], [], donors)) == ["P", "B"]
+}
+
+test "one dearer machine beats two cheap ones that cost more together" {
+  donors = [
+    complete("P", 300, [part("pump")]),
+    complete("B", 300, [part("boiler")]),
+    complete("both", 500, [part("pump"), part("boiler")]),
+  ]
+
+  expect broken_up(shop([job("A", 900, ["pump"]), job("B", 900, ["boiler"])], [], donors))
+    == ["both"]
+}
+
+test "not even a worthless machine is broken up for a job that would still be missing a part" {
+  donors = [complete("D", 0, [part("pump")])]
+  expect broken_up(shop([job("R", 9000, ["pump", "boiler"])], [], donors)) == []
+}
+
+test "a machine isn't kept whole just to leave a warranty job's spare to a paying job" {
+  repairs = [under_warranty(job("W", 300, ["pump", "boiler"])), job("rich", 1000, ["pump"])]
+  expect broken_up(shop(repairs, [part("pump")], [complete("D", 10, [part("boiler")])])) == ["D"]
+}
+
+test "a warranty job's machine is spared if one that's broken up for others will do" {
+  repairs = [under_warranty(job("W", 300, ["pump"])), job("rich", 1000, ["boiler"])]
+  donors = [
+    complete("P", 10, [part("pump")]),
+    complete("both", 500, [part("pump"), part("boiler")]),
+  ]
+  expect broken_up(shop(repairs, [], donors)) == ["both"]
+}
