@@ -16,8 +16,11 @@ Repairs that get all their parts
 
 Still waiting
   Villa, Faema E61 1973, worth €700.00
+    not enough usable parts for: pump
   Bianchi, Faema E61 1962, worth €650.00
+    jobs ahead of it get what there is for: pump, cam
   Marino, Gaggia Orione 1972, worth €400.00
+    it would take breaking up GO-007 (€3200.00), which isn't justified
 
 Customers' machines, not used as donors
   GO-222, Gaggia Orione

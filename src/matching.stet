@@ -42,6 +42,28 @@ pub fn Matching.add(edit self, needs: [Int]) -> Bool {
   false
 }
 
+// `unmet` has positions in the list of needs, and `donors` is those that items would come from.
+pub data Trial { unmet: List<Int>, donors: Set<Int> }
+
+// Says what adding these needs would take if only these donors were kept whole. It changes nothing.
+pub fn Matching.trial(edit self, needs: [Int], take kept_whole: Set<Int>) -> Trial {
+  usually_kept = replace(edit @kept_whole, kept_whole)
+  @changes.clear()
+  var unmet = List<Int>()
+  for at, demand in needs {
+    mark = @changes.size
+    if @settle([demand]) { continue }
+    @undo_to(mark)
+    unmet.push(at)
+  }
+
+  taken = @changes.map(((item, _)) => item).filter(item => @holders[item] is not none)
+  donors = Set.of(taken.filter_map(item => @stock.items[item].location.donor))
+  @undo_to(0)
+  @kept_whole = usually_kept
+  Trial { unmet, donors }
+}
+
 // Making room can leave a need with a worse item than it has to have. This trades held items for
 // free ones of a lower rank, directly or through other needs, until no such trade is left.
 pub fn Matching.prefer_better_items(edit self) {

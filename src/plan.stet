@@ -6,7 +6,13 @@ pub data Plan { outcomes: List<Outcome> }
 
 pub type Outcome =
   | finished(List<Location>)  // A part for each of the repair's needs, in the same order.
-  | waiting
+  | waiting(Reason)
+
+// Why a repair waits. The first two list positions in its needs.
+pub type Reason =
+  | no_part(List<Int>)            // There wouldn't be enough even if it had everything to itself.
+  | parts_spoken_for(List<Int>)   // What there is goes to jobs ahead of it.
+  | donors_kept_whole(List<Int>)  // Breaking up these donors would supply it.
 
 // One part's move, to meet the repair's need at position `need`.
 pub data Transfer { from: Location, repair: Int, need: Int }
@@ -24,7 +30,7 @@ pub fn Plan.transfers(self) -> List<Transfer> {
 pub fn Outcome.parts(self) -> [Location] {
   match self {
     :finished(parts) => parts
-    :waiting => []
+    :waiting(_) => []
   }
 }
 

@@ -3,6 +3,7 @@ import ./breakup
 import ./plan { Outcome, Plan }
 import ./queue { Queue }
 import ./safety
+import ./waiting
 import ./workshop { Workshop }
 
 // Decides which donors to strip and where each part goes. It fails with a `workshop.Mistake` if the
@@ -19,11 +20,15 @@ pub fn make_plan(workshop: Workshop) -> Plan {
 fn propose(workshop: Workshop) -> Plan {
   queue = Queue(workshop)
   kept_whole = breakup.choose(queue, workshop.donors)
-  var outcomes = List.filled(workshop.repairs.size, Outcome.waiting)
-  for at, parts in queue.serve(kept_whole) {
-    items = parts else continue
-    outcomes[queue.jobs[at].repair] = :finished(items.map(item => queue.stock.items[item].location))
-  }
+  parts = queue.serve(kept_whole)
+  reasons = waiting.reasons(queue, queue.jobs.size, kept_whole)
+
+  in_entry_order = List.filled_by(queue.jobs.size, at => at).sorted_by(at => queue.jobs[at].repair)
+  outcomes = in_entry_order.map(at => match (parts[at], reasons[at]) {
+    (some(items), none) => Outcome.finished(items.map(item => queue.stock.items[item].location))
+    (none, some(reason)) => Outcome.waiting(reason)
+    else => panic("a job has either its parts or a reason to wait")
+  })
 
   Plan { outcomes }
 }

@@ -1,6 +1,6 @@
 // A plan as a work sheet for the bench.
 import printf
-import ./plan { Plan, Transfer }
+import ./plan { Plan, Reason, Transfer }
 import ./queue { serving_order, worth }
 import ./stock { belongs_to_customer }
 import ./workshop { Donor, Repair, Workshop }
@@ -11,10 +11,13 @@ pub fn render(workshop: Workshop, plan: Plan) -> Text {
   from_spares = transfers.filter(transfer => transfer.from.donor is none)
   var finished = List<Text>(), waiting = List<Text>()
   for at in serving_order(workshop.repairs) {
-    title = repair_title(workshop.repairs[at])
+    repair = workshop.repairs[at]
     match plan.outcomes[at] {
-      :finished(_) => finished.push(title)
-      :waiting => waiting.push(title)
+      :finished(_) => finished.push(repair_title(repair))
+      :waiting(reason) => {
+        waiting.push(repair_title(repair))
+        waiting.push("  {explanation(workshop, repair, reason)}")
+      }
     }
   }
 
@@ -67,6 +70,19 @@ fn transfer_line(workshop: Workshop, transfer: Transfer) -> Text {
   note = if parts.is_empty() { "" } else { ", with all its pieces" }
   "{steps.join(" > ")} ({repair.needs[transfer.need]}{note}) -> {repair.id}"
 }
+
+fn explanation(workshop: Workshop, repair: Repair, reason: Reason) -> Text {
+  match reason {
+    :no_part(needs) => "not enough usable parts for: {kinds(repair, needs)}"
+    :parts_spoken_for(needs) => "jobs ahead of it get what there is for: {kinds(repair, needs)}"
+    :donors_kept_whole(donors) => {
+      names = donors.map(at => "{workshop.donors[at].serial} (€{workshop.donors[at].resale})")
+      "it would take breaking up {names.join(" and ")}, which isn't justified"
+    }
+  }
+}
+
+fn kinds(repair: Repair, needs: [Int]) -> Text { needs.map(at => "{repair.needs[at]}").join(", ") }
 
 fn donor_title(donor: Donor) -> Text { "{donor.serial}, {donor.model}" }
 

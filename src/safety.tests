@@ -26,7 +26,7 @@ fn accepts(needs: [Str], take parts: List<Location>, year: Int = 1970, model: St
 test "a good plan passes" {
   expect accepts(["pump", "cam", "pump"], [spare([0]), spare([1, 0]), in_donor(0, [0])])
   expect accepts(["group"], [spare([1])], each(1960, 1990))
-  expect is_safe(shop([job("R", 1, ["pump"])]), Plan { outcomes: [:waiting] })
+  expect is_safe(shop([job("R", 1, ["pump"])]), Plan { outcomes: [:waiting(:no_part([0]))] })
 }
 
 test "a part can't be used twice, or along with its assembly" {
