@@ -1,0 +1,101 @@
+// Compares whole plans with the model's, on random workshops. `make_plan` also checks each of them.
+import ./model { finished, gain, random_workshop, subsets }
+import ./samples { job, part, shop }
+import ./stock { Location }
+
+const workshop_count = 600
+
+fn complete_donors(workshop: Workshop) -> List<Int> {
+  List
+    .filled_by(workshop.donors.size, at => at)
+    .filter(at => workshop.donors[at].condition is :complete)
+}
+
+// The complete donors that the plan takes anything from.
+fn broken_up(workshop: Workshop, plan: Plan) -> List<Int> {
+  complete_donors(workshop).filter(at => plan.parts().any(from => from.donor == at))
+}
+
+fn finished_in(plan: Plan) -> List<Int> {
+  List.filled_by(plan.outcomes.size, at => at).filter(at => plan.outcomes[at] is :finished(_))
+}
+
+// The warranty jobs that are finished when the paying jobs need a part that doesn't exist.
+fn assured(workshop: Workshop) -> List<Int> {
+  var alone = copy workshop
+  for edit repair in alone.repairs {
+    if not repair.warranty { repair.needs = ["unobtainable"] }
+  }
+
+  finished_in(make_plan(alone))
+}
+
+fn finishes_all(workshop: Workshop, donors: [Int], repairs: [Int]) -> Bool {
+  done = finished(workshop, donors)
+  repairs.all(at => done.has(at))
+}
+
+test "jobs are finished in order, and no warranty job waits because of a paying one" {
+  workshop = random_workshop(each(0..workshop_count))
+  plan = make_plan(workshop)
+  expect finished_in(plan) == finished(workshop, broken_up(workshop, plan))
+  expect assured(workshop).all(at => plan.outcomes[at] is :finished(_))
+}
+
+test "no other choice of machines gains more, or as much with fewer" {
+  workshop = random_workshop(each(0..workshop_count))
+  chosen = broken_up(workshop, make_plan(workshop))
+  (gained, owed) = (gain(workshop, chosen), assured(workshop))
+  for other in subsets(complete_donors(workshop)) {
+    if not finishes_all(workshop, other, owed) { continue }
+    expect (gain(workshop, other), -other.size) <= (gained, -chosen.size)
+  }
+}
+
+test "with only warranty jobs, the choice is the best of all" {
+  var workshop = random_workshop(each(0..workshop_count))
+  workshop.repairs.retain(repair => repair.warranty)
+  best = subsets(complete_donors(workshop)).map(donors => gain(workshop, donors)).max()
+  expect gain(workshop, broken_up(workshop, make_plan(workshop))) == best
+}
+
+fn place(from: Location) -> List<Int> { [from.donor else -1] + from.path }
+
+fn tier(workshop: Workshop, source: Int) -> Int {
+  if source == -1 { 0 } else if workshop.donors[source].condition is :opened { 1 } else { 2 }
+}
+
+test "no part is taken while a spare or an opened donor that comes first has one free" {
+  workshop = random_workshop(each(0..workshop_count))
+  transfers = make_plan(workshop).transfers()
+  for transfer in transfers {
+    others = transfers.filter(other => other != transfer)
+    for usable in model.usable_parts(workshop, []) {
+      is_better = tier(workshop, usable.place[0]) < tier(workshop, place(transfer.from)[0])
+      is_free = not others.any(other => model.overlap(place(other.from), usable.place))
+      fits = model.meets(workshop, usable, workshop.repairs[transfer.repair], transfer.need)
+      expect not (is_better and is_free and fits)
+    }
+  }
+}
+
+test "the random workshops often break up machines, and often leave jobs waiting" {
+  var several = 0, waiting_jobs = 0
+  for seed in 0..workshop_count {
+    workshop = random_workshop(seed)
+    plan = make_plan(workshop)
+    if broken_up(workshop, plan).size >= 2 { several += 1 }
+    waiting_jobs += plan.outcomes.count(outcome => outcome is :waiting(:donors_kept_whole(_)))
+  }
+
+  expect several > 30 and waiting_jobs > 100
+}
+
+test "an empty workshop has an empty plan, and a job that needs nothing is finished" {
+  expect make_plan(shop()).outcomes == []
+  expect make_plan(shop([job("R", 0, [])])).outcomes == [:finished([])]
+}
+
+test "a workshop that's built in code is validated too" {
+  expect make_plan(shop(spares: [part("lever")])) fails :unknown_number("lever")
+}
