@@ -1,18 +1,27 @@
 // Chooses the complete donors to break up, for the greatest gain: what the finished repairs are
 // worth, less what those machines would have sold for.
 import ./queue { Queue }
+import ./waiting
 import ./workshop { Donor, Euros }
 
-// Returns the complete donors that stay whole.
-pub fn choose(queue: Queue, donors: [Donor]) -> Set<Int> {
+// `kept_whole` is the complete donors that aren't touched. `is_exhaustive` is false if a better
+// choice may have been missed.
+pub data Decision { kept_whole: Set<Int>, is_exhaustive: Bool }
+
+// It tries every combination if at most `exhaustive_up_to` complete donors have a part that's
+// wanted. With more, it improves its choice one step at a time.
+pub fn choose(queue: Queue, donors: [Donor], exhaustive_up_to: Int) -> Decision {
   // The warranty jobs are planned alone first. Otherwise it could pay to keep a cheap machine whole
   // just so that a warranty job stays unfinished, and leaves its other parts to a paying job.
   warranty = Search(queue, donors, queue.jobs.count(job => job.warranty), [])
-  for_warranty = warranty.best_from([])
+  for_warranty = warranty.best_from([], exhaustive_up_to)
   assured = queue.finishes(warranty.job_count, warranty.kept_whole(for_warranty))
 
   everyone = Search(queue, donors, queue.jobs.size, assured)
-  everyone.kept_whole(everyone.best_from(for_warranty))
+  Decision {
+    kept_whole: everyone.kept_whole(everyone.best_from(for_warranty, exhaustive_up_to)),
+    is_exhaustive: everyone.candidates.size <= exhaustive_up_to,
+  }
 }
 
 data Choice { broken_up: List<Int>, gain: Euros }
@@ -46,9 +55,14 @@ fn Search.new(queue: Queue, donors: [Donor], job_count: Int, assured: [Bool]) ->
 }
 
 // Returns the donors to break up. Those in `start` have to be enough for the assured jobs.
-fn Search.best_from(self, start: [Int]) -> List<Int> {
+fn Search.best_from(self, start: [Int], exhaustive_up_to: Int) -> List<Int> {
   var best = @evaluate(start) else panic("the assured jobs were finished with these donors")
-  @try_every_set([], @candidates, edit best)
+  if @candidates.size <= exhaustive_up_to {
+    @try_every_set([], @candidates, edit best)
+  } else {
+    @climb(edit best)
+  }
+
   best.broken_up
 }
 
@@ -57,6 +71,51 @@ fn Search.try_every_set(self, chosen: [Int], rest: [Int], edit best: Choice) {
   if @ceiling - @cost(chosen) < best.gain { return }
   if @evaluate(chosen) is some(choice) and choice.beats(best) { best = choice }
   for at, donor in rest { @try_every_set(chosen + [donor], rest[at + 1..], edit best) }
+}
+
+// Makes any move that leads to a better choice, until none does.
+fn Search.climb(self, edit best: Choice) {
+  // Starting from every machine finds groups that only pay when they're all broken up.
+  _ = @try_move(@candidates, edit best)
+  loop {
+    var has_improved = false
+    for group in @moves(best.broken_up) {
+      is_chosen = group.all(donor => best.broken_up.has(donor))
+      moved = @candidates.filter(donor => {
+        if group.has(donor) { not is_chosen } else { best.broken_up.has(donor) }
+      })
+
+      if @try_move(moved, edit best) { has_improved = true }
+    }
+
+    if not has_improved { return }
+  }
+}
+
+// The groups of donors to try adding or removing: each one, and those that a job is waiting for.
+fn Search.moves(self, broken_up: [Int]) -> List<List<Int>> {
+  var groups = @candidates.map(donor => List.filled(1, donor))
+  for reason in waiting.reasons(@queue, @job_count, @kept_whole(broken_up)) {
+    if reason is some(:donors_kept_whole(donors)) { groups.push_unique(donors) }
+  }
+
+  groups
+}
+
+// A move can make other machines needless, so it's judged after sparing those, dearest first. That
+// turns adding a machine into a swap, and removing one into removing the others that its jobs used.
+fn Search.try_move(self, broken_up: [Int], edit best: Choice) -> Bool {
+  var choice = @evaluate(broken_up) else return false
+
+  // The new machines are tried last, or the move would often just be undone.
+  for donor in broken_up.reversed().sorted_by(donor => not best.broken_up.has(donor)) {
+    fewer = @evaluate(choice.broken_up.filter(other => other != donor)) else continue
+    if fewer.beats(choice) { choice = fewer }
+  }
+
+  if not choice.beats(best) { return false }
+  best = choice
+  true
 }
 
 // Returns none if an assured job would be left waiting.

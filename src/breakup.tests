@@ -1,8 +1,10 @@
 import ./samples { complete, job, opened, part, promised, shop, under_warranty }
 import ./workshop { Repair, Workshop }
 
+// Both ways of searching have to agree on these small cases.
 fn broken_up(workshop: Workshop) -> List<Text> {
-  kept_whole = choose(Queue(workshop), workshop.donors)
+  kept_whole = choose(Queue(workshop), workshop.donors, 99).kept_whole
+  expect choose(Queue(workshop), workshop.donors, 0).kept_whole == kept_whole
   var serials = List<Text>()
   for at, donor in workshop.donors {
     if donor.condition is :complete and not kept_whole.has(at) { serials.push(donor.serial) }
@@ -70,4 +72,37 @@ test "a warranty job's machine is spared if one that's broken up for others will
     complete("both", 500, [part("pump"), part("boiler")]),
   ]
   expect broken_up(shop(repairs, [], donors)) == ["both"]
+}
+
+test "a machine that pays well doesn't carry two that don't" {
+  repairs = [job("poor", 1000, ["pump", "boiler"]), job("rich", 5000, ["cam"])]
+  donors = [
+    complete("P", 600, [part("pump")]),
+    complete("B", 600, [part("boiler")]),
+    complete("C", 100, [part("cam")]),
+  ]
+
+  expect broken_up(shop(repairs, [], donors)) == ["C"]
+}
+
+test "three machines that only pay together are found" {
+  repairs = [
+    job("A", 500, ["pump", "boiler"]),
+    job("B", 500, ["boiler", "cam"]),
+    job("C", 500, ["cam", "pump"]),
+  ]
+
+  donors = [
+    complete("P", 400, [part("pump"), part("pump")]),
+    complete("B", 400, [part("boiler"), part("boiler")]),
+    complete("C", 400, [part("cam"), part("cam")]),
+  ]
+
+  expect broken_up(shop(repairs, [], donors)) == ["P", "B", "C"]
+}
+
+test "only machines with a wanted part count toward the limit on trying everything" {
+  donors = [complete("P", 1, [part("pump")]), complete("B", 1, [part("boiler")])]
+  queue = Queue(shop([job("R", 9, ["pump"])], [], donors))
+  expect choose(queue, donors, 1).is_exhaustive and not choose(queue, donors, 0).is_exhaustive
 }

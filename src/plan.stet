@@ -1,8 +1,10 @@
 // The planner's answer. It refers to repairs, donors and parts by their positions in the workshop.
 import ./stock { Location }
 
-// There's an outcome for each repair, in the order that they were entered.
-pub data Plan { outcomes: List<Outcome> }
+pub data Plan {
+  outcomes: List<Outcome>,     // One for each repair, in the order that they were entered.
+  is_exhaustive: Bool = true,  // If not, another choice of complete donors might gain more.
+}
 
 pub type Outcome =
   | finished(List<Location>)  // A part for each of the repair's needs, in the same order.

@@ -8,20 +8,23 @@ import ./workshop { Workshop }
 
 // Decides which donors to strip and where each part goes. It fails with a `workshop.Mistake` if the
 // entries contradict each other.
-pub fn make_plan(workshop: Workshop) -> Plan {
+//
+// If at most `exhaustive_up_to` complete donors have a wanted part, every combination of them is
+// tried. Each one more can double the time.
+pub fn make_plan(workshop: Workshop, exhaustive_up_to: Int = 14) -> Plan {
   claim if succeeds { safety.keeps_the_rules(workshop, result) }
 
   workshop.validate()
-  plan = propose(workshop)
+  plan = propose(workshop, exhaustive_up_to)
   if not safety.is_safe(workshop, plan) { panic("the planner proposed a plan that breaks a rule") }
   plan
 }
 
-fn propose(workshop: Workshop) -> Plan {
+fn propose(workshop: Workshop, exhaustive_up_to: Int) -> Plan {
   queue = Queue(workshop)
-  kept_whole = breakup.choose(queue, workshop.donors)
-  parts = queue.serve(kept_whole)
-  reasons = waiting.reasons(queue, queue.jobs.size, kept_whole)
+  decision = breakup.choose(queue, workshop.donors, exhaustive_up_to)
+  parts = queue.serve(decision.kept_whole)
+  reasons = waiting.reasons(queue, queue.jobs.size, decision.kept_whole)
 
   in_entry_order = List.filled_by(queue.jobs.size, at => at).sorted_by(at => queue.jobs[at].repair)
   outcomes = in_entry_order.map(at => match (parts[at], reasons[at]) {
@@ -30,5 +33,5 @@ fn propose(workshop: Workshop) -> Plan {
     else => panic("a job has either its parts or a reason to wait")
   })
 
-  Plan { outcomes }
+  Plan { outcomes, is_exhaustive: decision.is_exhaustive }
 }

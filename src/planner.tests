@@ -21,13 +21,13 @@ fn finished_in(plan: Plan) -> List<Int> {
 }
 
 // The warranty jobs that are finished when the paying jobs need a part that doesn't exist.
-fn assured(workshop: Workshop) -> List<Int> {
+fn assured(workshop: Workshop, exhaustive_up_to: Int = 99) -> List<Int> {
   var alone = copy workshop
   for edit repair in alone.repairs {
     if not repair.warranty { repair.needs = ["unobtainable"] }
   }
 
-  finished_in(make_plan(alone))
+  finished_in(make_plan(alone, exhaustive_up_to))
 }
 
 fn finishes_all(workshop: Workshop, donors: [Int], repairs: [Int]) -> Bool {
@@ -37,9 +37,10 @@ fn finishes_all(workshop: Workshop, donors: [Int], repairs: [Int]) -> Bool {
 
 test "jobs are finished in order, and no warranty job waits because of a paying one" {
   workshop = random_workshop(each(0..workshop_count))
-  plan = make_plan(workshop)
+  exhaustive_up_to = each(0, 99)
+  plan = make_plan(workshop, exhaustive_up_to)
   expect finished_in(plan) == finished(workshop, broken_up(workshop, plan))
-  expect assured(workshop).all(at => plan.outcomes[at] is :finished(_))
+  expect assured(workshop, exhaustive_up_to).all(at => plan.outcomes[at] is :finished(_))
 }
 
 test "no other choice of machines gains more, or as much with fewer" {
@@ -50,6 +51,17 @@ test "no other choice of machines gains more, or as much with fewer" {
     if not finishes_all(workshop, other, owed) { continue }
     expect (gain(workshop, other), -other.size) <= (gained, -chosen.size)
   }
+}
+
+test "step by step, each machine still pays for itself, and so do all of them together" {
+  workshop = random_workshop(each(0..workshop_count))
+  chosen = broken_up(workshop, make_plan(workshop, exhaustive_up_to: 0))
+  (gained, owed) = (gain(workshop, chosen), assured(workshop, exhaustive_up_to: 0))
+  for fewer in subsets(chosen).filter(fewer => fewer.size < chosen.size) {
+    expect gain(workshop, fewer) < gained or not finishes_all(workshop, fewer, owed)
+  }
+
+  expect chosen.is_empty() or gained > 0
 }
 
 test "with only warranty jobs, the choice is the best of all" {

@@ -33,6 +33,10 @@ pub fn render(workshop: Workshop, plan: Plan) -> Text {
     sections.push(section("Customers' machines, not used as donors", set_aside.map(donor_title)))
   }
 
+  if not plan.is_exhaustive {
+    sections.push("There were too many complete donors to try every combination of them.\n")
+  }
+
   sections.join("\n")
 }
 
