@@ -45,7 +45,9 @@ fn Search.new(queue: Queue, donors: [Donor], job_count: Int, assured: [Bool]) ->
   possible = queue.jobs[..job_count].filter(job => queue.is_possible(job.needs))
   var wanted = Set<Int>()
   for demand in Set.of(possible.flat_map(job => job.needs)) {
-    wanted.extend(queue.demands[demand].filter_map(item => queue.stock.items[item].location.donor))
+    wanted.extend(
+      queue.demands.fitting[demand].filter_map(item => queue.stock.items[item].location.donor)
+    )
   }
 
   candidates = wanted.keys()

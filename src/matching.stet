@@ -7,7 +7,7 @@ import ./stock { Stock }
 pub type Matching {
   stock: read Stock,
   demands: [List<Int>],
-  kept_whole: Set<Int>,              // Donors that nothing may be taken from.
+  is_withheld: List<Bool>,           // For each item, whether its donor is kept whole.
   pub readonly holders: List<Int?>,  // For each item, the demand that holds it.
   is_banned: List<Bool>,             // For each item, whether the search has ruled it out.
   changes: List<(Int, Int?)> = [],   // Each item that changed hands and who had it, for undoing.
@@ -16,7 +16,7 @@ pub type Matching {
 }
 
 // A demand that lists an item has to list every item of the same catalog entry, best first.
-pub fn Matching.new(stock: Stock, demands: [List<Int>], take kept_whole: Set<Int>) -> Matching {
+pub fn Matching.new(stock: Stock, demands: [List<Int>]) -> Matching {
   var is_banned = List.filled(stock.items.size, true)
   for items in demands {
     for item in items { is_banned[item] = false }
@@ -26,7 +26,7 @@ pub fn Matching.new(stock: Stock, demands: [List<Int>], take kept_whole: Set<Int
   Matching {
     stock,
     demands,
-    kept_whole,
+    is_withheld: List.filled(stock.items.size, false),
     holders,
     is_banned,
     visited_in: List.filled(demands.size, 0),
@@ -34,34 +34,28 @@ pub fn Matching.new(stock: Stock, demands: [List<Int>], take kept_whole: Set<Int
 }
 
 // Finds one more item for each of these demands, if there's any way to. Otherwise it changes
-// nothing, so that a job never holds only some of its parts.
+// nothing.
 pub fn Matching.add(edit self, needs: [Int]) -> Bool {
-  @changes.clear()
+  mark = @mark()
   if needs.all(demand => @settle([demand])) { return true }
-  @undo_to(0)
+  @undo_to(mark)
   false
 }
 
-// `unmet` has positions in the list of needs, and `donors` is those that items would come from.
-pub data Trial { unmet: List<Int>, donors: Set<Int> }
+// A point that `undo_to` can go back to, until the next `commit`.
+pub fn Matching.mark(self) -> Int { @changes.size }
 
-// Says what adding these needs would take if only these donors were kept whole. It changes nothing.
-pub fn Matching.trial(edit self, needs: [Int], take kept_whole: Set<Int>) -> Trial {
-  usually_kept = replace(edit @kept_whole, kept_whole)
-  @changes.clear()
-  var unmet = List<Int>()
-  for at, demand in needs {
-    mark = @changes.size
-    if @settle([demand]) { continue }
-    @undo_to(mark)
-    unmet.push(at)
-  }
+pub fn Matching.commit(edit self) { @changes.clear() }
 
+// The donors of the items that were taken or changed hands since the last `commit`.
+pub fn Matching.donors_used(self) -> Set<Int> {
   taken = @changes.map(((item, _)) => item).filter(item => @holders[item] is not none)
-  donors = Set.of(taken.filter_map(item => @stock.items[item].location.donor))
-  @undo_to(0)
-  @kept_whole = usually_kept
-  Trial { unmet, donors }
+  Set.of(taken.filter_map(item => @stock.items[item].location.donor))
+}
+
+// Nothing may be taken from these donors from now on. None of their items may be held.
+pub fn Matching.keep_whole(edit self, donors: Set<Int>) {
+  @is_withheld = @stock.items.map(item => item.location.donor is some(donor) and donors.has(donor))
 }
 
 // Making room can leave a need with a worse item than it has to have. This trades held items for
@@ -78,7 +72,7 @@ pub fn Matching.prefer_better_items(edit self) {
 }
 
 fn Matching.trade_up(edit self, item: Int, demand: Int) -> Bool {
-  @changes.clear()
+  @commit()
   @hand_over(item, none)
   bans = List.filled_by(@holders.size, other => {
     @holders[other] is none and (@stock.ranks[other] >= @stock.ranks[item] or @overlaps(other))
@@ -105,7 +99,7 @@ fn Matching.settle(edit self, unplaced: [Int]) -> Bool {
 }
 
 fn Matching.settle_without(edit self, items: [Int]) -> Bool {
-  mark = @changes.size
+  mark = @mark()
   newly_banned = items.filter(item => not @is_banned[item])
   var evicted = List<Int>()
   for item in newly_banned {
@@ -143,10 +137,7 @@ fn Matching.vacate(edit self, item: Int) -> Bool {
   @augment(holder)
 }
 
-fn Matching.is_allowed(self, item: Int) -> Bool {
-  not @is_banned[item]
-    and not (@stock.items[item].location.donor is some(donor) and @kept_whole.has(donor))
-}
+fn Matching.is_allowed(self, item: Int) -> Bool { not @is_withheld[item] and not @is_banned[item] }
 
 fn Matching.is_free(self, item: Int) -> Bool { @holders[item] is none and not @overlaps(item) }
 
@@ -201,7 +192,7 @@ fn Matching.hand_over(edit self, item: Int, holder: Int?) {
   @holders[item] = holder
 }
 
-fn Matching.undo_to(edit self, mark: Int) {
+pub fn Matching.undo_to(edit self, mark: Int) {
   for (item, holder) in reverse @changes[mark..] { @holders[item] = holder }
   @changes.truncate(mark)
 }

@@ -14,7 +14,7 @@ fn group_head() -> Part { part("group", [part("cam"), part("valve"), part("valve
 test "an earlier need moves to another item to make room" {
   stock = Stock(shop(spares: [part("boiler"), part("pump")]))
   demands: List<List<Int>> = [[0, 1], [0]]
-  var matching = Matching(stock, demands, Set())
+  var matching = Matching(stock, demands)
   expect matching.add([0]) and matching.holders == [0, none]
   expect matching.add([1]) and matching.holders == [1, 0]
   expect not matching.add([0])
@@ -22,27 +22,28 @@ test "an earlier need moves to another item to make room" {
 
 test "a job that can't have all of its parts holds none" {
   stock = Stock(shop(spares: [part("pump")]))
-  var matching = Matching(stock, stock.by_entry, Set())
+  var matching = Matching(stock, stock.by_entry)
   expect not matching.add([pump, boiler]) and not matching.add([pump, pump])
   expect matching.add([pump])
 }
 
 test "an assembly goes whole or in pieces, but not both" {
   stock = Stock(shop(spares: [group_head()]))
-  var whole = Matching(stock, stock.by_entry, Set()), split = Matching(stock, stock.by_entry, Set())
+  var whole = Matching(stock, stock.by_entry), split = Matching(stock, stock.by_entry)
   expect whole.add([group]) and not whole.add([cam])
   expect split.add([cam]) and not split.add([group]) and split.add([valve, valve])
 }
 
 test "nothing comes from a donor that's kept whole" {
   stock = Stock(shop(donors: [complete("D1", 1, [part("pump")])]))
-  var matching = Matching(stock, stock.by_entry, Set.of([0]))
+  var matching = Matching(stock, stock.by_entry)
+  matching.keep_whole(Set.of([0]))
   expect not matching.add([pump])
 }
 
 test "sixty equal assemblies don't take 2^60 tries" {
   stock = Stock(shop(spares: List.filled(60, group_head())))
-  var matching = Matching(stock, stock.by_entry, Set())
+  var matching = Matching(stock, stock.by_entry)
   expect matching.add(List.filled(30, group)) and matching.add(List.filled(60, valve))
   expect not matching.add([valve]) and not matching.add([group])
 }
@@ -81,7 +82,7 @@ test "a job is added exactly when trying everything finds a way" {
     stock.by_entry[first] + if first == second { [] } else { stock.by_entry[second] }
   })
 
-  var matching = Matching(stock, demands, Set()), placed = List<Int>()
+  var matching = Matching(stock, demands), placed = List<Int>()
   for _ in 0..6 {
     needs = List.filled_by(rng.between(1, 2), _ => rng.below(5))
     is_possible = can_place(stock, demands, placed + needs, [])

@@ -1,5 +1,5 @@
 // The order in which repairs get parts, and which of them a given set of donors can finish.
-import ./matching { Matching }
+import ./allocation { Allocation, Demands }
 import ./stock { Stock }
 import ./workshop { Euros, Repair, Workshop }
 
@@ -34,7 +34,7 @@ pub data Job { repair: Int, warranty: Bool, worth: Euros, needs: List<Int> }
 
 pub type Queue {
   pub readonly stock: Stock,
-  pub readonly demands: List<List<Int>>,
+  pub readonly demands: Demands,
   pub readonly jobs: List<Job>,
 }
 
@@ -52,34 +52,28 @@ pub fn Queue.new(workshop: Workshop) -> Queue {
     Job { repair: at, warranty: repair.warranty, worth: worth(repair), needs }
   })
 
-  Queue { stock, demands: demands.keys(), jobs }
+  Queue { demands: Demands(stock, workshop.catalog, demands.keys()), stock, jobs }
 }
 
 // Goes down the first `count` jobs, and finishes each one that can be finished along with those
 // before it. Returns whether each was.
 pub fn Queue.finishes(self, count: Int, kept_whole: Set<Int>) -> List<Bool> {
-  var matching = Matching(@stock, @demands, kept_whole)
-  @jobs[..count].map(job => matching.add(job.needs))
+  var allocation = Allocation(@stock, @demands, kept_whole)
+  @jobs[..count].map(job => allocation.add(job.needs))
 }
 
 // Whether a job could be finished if it had every spare and every donor to itself.
 pub fn Queue.is_possible(self, needs: [Int]) -> Bool {
-  var matching = Matching(@stock, @demands, Set())
-  matching.add(needs)
+  var allocation = Allocation(@stock, @demands, Set())
+  allocation.add(needs)
 }
 
 // Finishes the same jobs as `finishes`. Returns the items for each job in the order of its needs,
 // or none if it has to wait.
 pub fn Queue.serve(self, kept_whole: Set<Int>) -> List<List<Int>?> {
-  var matching = Matching(@stock, @demands, kept_whole)
-  is_finished = @jobs.map(job => matching.add(job.needs))
-  matching.prefer_better_items()
-
-  var held = List.filled(@demands.size, List<Int>())
-  for item, holder in matching.holders {
-    if holder is some(demand) { held[demand].push(item) }
-  }
-
+  var allocation = Allocation(@stock, @demands, kept_whole)
+  is_finished = @jobs.map(job => allocation.add(job.needs))
+  var held = allocation.best_items()
   List.filled_by(@jobs.size, at => {
     if not is_finished[at] { return none }
     @jobs[at].needs.map(demand => held[demand].pop() else panic("a finished job's needs are met"))

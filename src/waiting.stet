@@ -1,12 +1,12 @@
 // Works out what stands in the way of each job that has to wait.
-import ./matching { Matching }
+import ./allocation { Allocation }
 import ./plan { Reason }
 import ./queue { Queue }
 
 // Returns a reason for each of the first `count` jobs, or none for one that's finished.
 pub fn reasons(queue: Queue, count: Int, kept_whole: Set<Int>) -> List<Reason?> {
-  var served = Matching(queue.stock, queue.demands, kept_whole)
-  var untouched = Matching(queue.stock, queue.demands, Set())
+  var served = Allocation(queue.stock, queue.demands, kept_whole)
+  var untouched = Allocation(queue.stock, queue.demands, Set())
   queue.jobs[..count].map(job => {
     if served.add(job.needs) { return none }
 
