@@ -10,7 +10,8 @@ import ./workshop { CatalogEntry }
 
 pub type Demands {
   pub readonly fitting: List<List<Int>>,  // The items that fit each demand, best first.
-  piece_demands: List<List<Int>>,         // The same, for demands for smallest pieces.
+  piece_stock: Stock,                     // The stock, with stand-ins added.
+  piece_demands: List<List<Int>>,         // The items in that which fit each demand for pieces.
   piece_needs: List<List<Int>>,           // For each demand, the piece demands that it uses up.
 }
 
@@ -19,19 +20,31 @@ pub fn Demands.new(
   catalog: [CatalogEntry],
   take fitting: List<List<Int>>,
 ) -> Demands {
-  var piece_demands = List<List<Int>>()
+  var piece_stock = copy stock, piece_demands = List<List<Int>>()
+  var stand_ins = Map<(Int, Text, Int), Int>()
   piece_needs = fitting.map(items => {
     var needs = List<Int>()
-    for _, pieces_by_item in smallest_pieces(stock, catalog, items) {
-      // Any of the items may be chosen, so only the fewest that one of them has is sure to be used.
-      needs.grow_by(pieces_by_item.map(pieces => pieces.size).min() else 0, piece_demands.size)
-      piece_demands.push(pieces_by_item.flat_map(pieces => pieces))
+    for kind, pieces_by_item in smallest_pieces(stock, catalog, items) {
+      // A need uses up as many as most of its items have. An item that has fewer is given stand-ins
+      // for the rest, so that the count never refuses a job that could be finished.
+      usual = pieces_by_item.map(pieces => pieces.size).sorted()[items.size / 2]
+      var counted = pieces_by_item.flat_map(pieces => pieces)
+      for at, item in items {
+        for lacking in pieces_by_item[at].size..usual {
+          counted.push(
+            stand_ins.get_or_insert_by((item, kind, lacking), () => piece_stock.add_stand_in(item))
+          )
+        }
+      }
+
+      needs.grow_by(usual, piece_demands.size)
+      piece_demands.push(counted)
     }
 
     needs
   })
 
-  Demands { fitting, piece_demands, piece_needs }
+  Demands { fitting, piece_stock, piece_demands, piece_needs }
 }
 
 // For each kind, the smallest pieces of that kind in each of these items. An item that has no
@@ -62,7 +75,8 @@ pub type Allocation {
 
 // Nothing is taken from the donors in `kept_whole`.
 pub fn Allocation.new(stock: Stock, demands: Demands, take kept_whole: Set<Int>) -> Allocation {
-  var parts = Matching(stock, demands.fitting), pieces = Matching(stock, demands.piece_demands)
+  var parts = Matching(stock, demands.fitting)
+  var pieces = Matching(demands.piece_stock, demands.piece_demands)
   parts.keep_whole(kept_whole)
   pieces.keep_whole(kept_whole)
   Allocation { demands, kept_whole, parts, pieces }

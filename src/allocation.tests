@@ -1,5 +1,6 @@
+import random
 import ./samples { entry, job, part, shop }
-import ./workshop { Name, Workshop }
+import ./workshop { Name, Part, Workshop }
 import ./queue { Queue }
 
 fn finishes(workshop: Workshop) -> List<Bool> {
@@ -7,22 +8,24 @@ fn finishes(workshop: Workshop) -> List<Bool> {
 }
 
 test "sixty assemblies that all differ don't take 2^60 tries" {
+  bare_groups = each(0, 5)  // These were entered without their pieces.
   numbers = List.filled_by(60, at => Name("group {at}"))
   var workshop = shop(
     [
-      job("whole", 4, List.filled(30, Name("group"))),
+      job("whole", 4, List.filled(30 + bare_groups, Name("group"))),
       job("pieces", 3, List.filled(60, Name("valve"))),
       job("one more valve", 2, ["valve"]),
       job("one more group", 1, ["group"]),
     ],
-    numbers.map(number => part(number, [part("valve"), part("valve")])),
+    numbers.map(number => part(number, [part("valve"), part("valve")]))
+      + List.filled(bare_groups, part("group")),
   )
 
   workshop.catalog += numbers.map(number => entry(number, "group"))
   expect finishes(workshop) == [true, true, false, false]
 }
 
-test "an assembly is counted as the smallest one that fits" {
+test "an assembly with fewer pieces than most isn't counted as using more than it has" {
   spares = [part("group", [part("valve"), part("valve")]), part("group", [part("cam")])]
   expect finishes(shop([job("A", 2, ["group"]), job("B", 1, ["valve", "valve"])], spares))
     == [true, true]
@@ -33,4 +36,22 @@ test "pieces that were counted for a job that can't be finished are free again" 
   spares = [part("group", [part("cam")]), part("group", [part("valve")]), part("pump")]
   repairs = [job("B", 2, ["pump", "cam", "valve", "group"]), job("C", 1, ["pump", "cam", "valve"])]
   expect finishes(shop(repairs, spares)) == [false, true]
+}
+
+fn random_part(edit rng: random.Rng, depth: Int) -> Part {
+  numbers: List<Name> = ["pump", "boiler", "group", "cam", "valve"]
+  pieces = List.filled_by(rng.between(0, depth), _ => random_part(edit rng, depth - 1))
+  part(numbers[rng.below(5)], pieces)
+}
+
+test "counting never refuses a job that the matching alone would add" {
+  var rng = random.new(each(0..400))
+  workshop = shop(spares: List.filled_by(rng.between(2, 8), _ => random_part(edit rng, 2)))
+  stock = Stock(workshop)
+  demands = Demands(stock, workshop.catalog, stock.by_entry)
+  var allocation = Allocation(stock, demands, Set()), matching = Matching(stock, stock.by_entry)
+  for _ in 0..12 {
+    needs = List.filled_by(rng.between(1, 2), _ => rng.below(5))
+    expect allocation.add(needs) == matching.add(needs)
+  }
 }

@@ -58,6 +58,15 @@ fn Stock.add(edit self, parts: [Part], inside: Location, assembly: Int?, entries
   }
 }
 
+// Adds an imaginary loose item from the same source as this one, and returns it. It's only for
+// counting, so no repair is ever offered it.
+pub fn Stock.add_stand_in(edit self, item: Int) -> Int {
+  stand_in = @items.size
+  @items.push(Item { ..@items[item], assembly: none, end: stand_in + 1 })
+  @ranks.push(stand_in)
+  stand_in
+}
+
 // The items that could meet a repair's need for one kind of part, best first.
 pub fn Stock.fitting(self, catalog: [CatalogEntry], kind: Str, repair: Repair) -> List<Int> {
   var found = List<Int>()
