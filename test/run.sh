@@ -1,0 +1,43 @@
+#!/bin/sh
+# Runs the built program, $PROGRAM, on the example, on a large workshop and on very deep input.
+set -eu
+examples=$(dirname "$0")/../examples
+
+"$PROGRAM" "$examples/officina.json" > sheet
+diff "$examples/officina.txt" sheet
+
+# 300 repairs each need a cam or a whole group head, and 100 complete donors have two heads each.
+# Jobs pay 100 and more. Even donors are worth 150, and odd ones more than any two jobs pay.
+awk 'BEGIN {
+  fits = "\"fits\": [{\"model\": \"E61\", \"from\": 1961, \"to\": 1974}]"
+  head = "{\"number\": \"G\", \"pieces\": [{\"number\": \"C\"}]}"
+  printf "{\"catalog\": [{\"number\": \"G\", \"kind\": \"group\", %s},", fits
+  printf "{\"number\": \"C\", \"kind\": \"cam\", %s}], \"repairs\": [", fits
+  for (i = 0; i < 300; i++) {
+    printf "%s{\"id\": \"R%d\", \"serial\": \"S%d\", \"model\": \"E61\", \"year\": 1970,", i ? "," : "", i, i
+    printf "\"needs\": [\"%s\"], \"warranty\": false, \"price\": %d}", i % 2 ? "cam" : "group", 100 + i
+  }
+  printf "], \"donors\": ["
+  for (i = 0; i < 100; i++) {
+    printf "%s{\"serial\": \"D%d\", \"model\": \"E61\", \"owner\": \"workshop\",", i ? "," : "", i
+    printf "\"condition\": \"complete\", \"resale\": %d, \"parts\": [%s, %s]}", i % 2 ? 900 : 150, head, head
+  }
+  print "]}"
+}' > large.json
+"$PROGRAM" large.json > sheet
+test "$(grep -c 'BREAK UP' sheet)" = 50
+test "$(grep -c 'BREAK UP.*150.00$' sheet)" = 50
+test "$(grep -c -- '-> R' sheet)" = 100
+test "$(grep -c -- '-> R2[0-9][0-9]$' sheet)" = 100
+grep -q 'too many complete donors' sheet
+
+# Assemblies that are nested absurdly deep are refused, and don't overflow the stack.
+awk 'BEGIN {
+  printf "{\"catalog\": [{\"number\": \"G\", \"kind\": \"group\", \"fits\": []}], \"repairs\": [], \"spares\": ["
+  for (i = 0; i < 100000; i++) printf "{\"number\": \"G\", \"pieces\": ["
+  for (i = 0; i <= 100000; i++) printf "]}"
+}' > deep.json
+code=0
+"$PROGRAM" deep.json 2> err || code=$?
+test "$code" = 1
+grep -q deep err
