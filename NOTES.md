@@ -14,3 +14,16 @@
 5. A warranty job never waits because of a paying job: if it would be finished with no paying jobs in the shop, it's finished.
 6. A complete machine is broken up only if the repairs that this adds are worth more than it is.
 7. No part is pulled from a complete machine while a spare or an opened donor has a free one that fits.
+
+## Other rules
+- A donor is a customer's if its `owner` says so, or if any repair has its serial. It's skipped, and listed on the sheet.
+- Serials are compared by their letters and digits, ignoring case. Models, kinds, part numbers and repair ids have to match exactly.
+- An assembly with a broken or missing piece can't be used whole, but its good pieces can. A broken assembly's pieces can be used too, and a missing one's can't.
+- Each need takes a part of its own. A repair that needs a group head and a cam doesn't get the cam from inside that group head.
+- Among spares, among opened donors and among complete ones, a part that would spoil a good assembly is used last, and a cheaper donor is used before a dearer one.
+- A job isn't passed over to finish two lesser ones, even if they're worth more together.
+- A machine that a warranty job justifies is broken up even if finishing that job takes a spare from a paying job that's worth more.
+- Two repairs on the same machine are separate jobs. A repair that needs no parts counts as finished, and one that needs a kind that isn't in the catalog waits.
+- A workshop is refused if it has an unknown field, a negative amount, amounts too large to add up, a part that isn't in the catalog, a complete donor with a missing part, or the same part number, repair id or donor serial twice.
+- On the sheet, `#2` is the second part in the list where it was entered, and `>` goes down into an assembly.
+- Nothing is saved. After stripping, the owner marks the donor `opened` and its parts `missing`.
