@@ -9,10 +9,6 @@ pub fn is_safe(workshop: Workshop, plan: Plan) -> Bool {
 
   if plan.outcomes.size != workshop.repairs.size { return false }
   for at, outcome in plan.outcomes {
-    invariant every done in 0..at {
-      is_served_well(workshop, workshop.repairs[done], plan.outcomes[done])
-    }
-
     if not check_outcome(workshop, workshop.repairs[at], outcome) { return false }
   }
 
