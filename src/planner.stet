@@ -2,6 +2,7 @@
 import ./breakup
 import ./plan { Outcome, Plan }
 import ./queue { Queue }
+import ./rules
 import ./safety
 import ./waiting
 import ./workshop { Workshop }
@@ -12,7 +13,7 @@ import ./workshop { Workshop }
 // If at most `exhaustive_up_to` complete donors have a wanted part, every combination of them is
 // tried. Each one more can double the time.
 pub fn make_plan(workshop: Workshop, exhaustive_up_to: Int = 14) -> Plan {
-  claim if succeeds { safety.keeps_the_rules(workshop, result) }
+  claim if succeeds { rules.keeps_the_rules(workshop, result) }
 
   workshop.validate()
   plan = propose(workshop, exhaustive_up_to)

@@ -133,6 +133,10 @@ fn Workshop.check_total(self) fails Mistake {
 
 // Serials are copied from plates by hand, so "FA 61-0042" and "fa610042" are the same machine.
 pub fn serial_key(serial: Str) -> Text {
+  claim result.char_list() == unicode.name_key(serial)
+    .char_list()
+    .filter(char => char is '0'..='9' or unicode.is_letter(char))
+
   var key = ""
   for char in unicode.name_key(serial).chars {
     if char.is_digit() or unicode.is_letter(char) { key.push_char(char) }

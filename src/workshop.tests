@@ -60,3 +60,8 @@ test "amounts that would overflow are refused" {
   expect shop([job("R1", huge, [])], donors: [complete("D1", huge, [])])
     .validate() fails :amounts_too_large
 }
+
+test "a serial's key is its letters and digits in order, whatever their case or encoding" {
+  expect serial_key(each("FA 61-0042", " f.a/610042 ", "fa610042")) == "fa610042"
+  expect serial_key(each("È-9", "e\u{300}9")) == "è9"
+}

@@ -1,0 +1,86 @@
+// The rules about parts in NOTES.md, for claims to use. They're written on the entries and the
+// plan's fields, and call no helper of the planner or its check apart from `serial_key`, which has
+// a claim of its own. So a slip in a helper can't change what's claimed.
+import ./plan { Outcome, Plan }
+import ./stock { Location }
+import ./workshop { CatalogEntry, Donor, Part, Repair, Workshop, serial_key }
+
+pub spec fn keeps_the_rules(workshop: Workshop, plan: Plan) -> Bool {
+  plan.outcomes.size == workshop.repairs.size
+    and (every at in 0..plan.outcomes.size {
+      is_served_well(workshop, workshop.repairs[at], plan.outcomes[at])
+    })
+    and uses_nothing_twice(taken(plan))
+}
+
+// Every part that goes to a repair.
+pub spec fn taken(plan: Plan) -> [Location] {
+  plan.outcomes.flat_map(outcome => if outcome is :finished(parts) { parts } else { [] })
+}
+
+// Rule 1: no part is listed twice, or along with an assembly that it's in.
+pub spec fn uses_nothing_twice(parts: [Location]) -> Bool {
+  every i in 0..parts.size {
+    every j in 0..i {
+      not goes_with(parts[i], parts[j]) and not goes_with(parts[j], parts[i])
+    }
+  }
+}
+
+// Whether taking `whole` takes `piece`.
+pub spec fn goes_with(piece: Location, whole: Location) -> Bool {
+  piece.donor == whole.donor and whole.path.is_prefix_of(piece.path)
+}
+
+// Rule 4: a repair gets either nothing, or a part for every need.
+pub spec fn is_served_well(workshop: Workshop, repair: Repair, outcome: Outcome) -> Bool {
+  :finished(parts) = outcome else return true
+  parts.size == repair.needs.size and every need in 0..parts.size {
+    meets_need(workshop, parts[need], repair.needs[need], repair)
+      and is_no_customers(workshop, parts[need])
+  }
+}
+
+// Rule 2: the part is there, works and fits.
+pub spec fn meets_need(workshop: Workshop, location: Location, kind: Str, repair: Repair) -> Bool {
+  part = present(entered_at(workshop, location.donor), location.path) else return false
+  is_intact(part) and is_listed_for(workshop.catalog, part, kind, repair)
+}
+
+pub spec fn entered_at(workshop: Workshop, donor: Int?) -> [Part] {
+  at = donor else return workshop.spares
+  if 0 <= at < workshop.donors.size { workshop.donors[at].parts } else { [] }
+}
+
+// The part at the end of a path, unless it's missing or is inside something that is.
+pub spec fn present(parts: [Part], path: [Int]) -> Part? {
+  if path.is_empty() or not 0 <= path[0] < parts.size { return none }
+  outer = parts[path[0]]
+  match outer.condition {
+    :missing => none
+    :good | :broken => if path.size == 1 { outer } else { present(outer.pieces, path[1..]) }
+  }
+}
+
+pub spec fn is_intact(part: Part) -> Bool {
+  part.condition == :good and every piece in part.pieces { is_intact(piece) }
+}
+
+pub spec fn is_listed_for(catalog: [CatalogEntry], part: Part, kind: Str, repair: Repair) -> Bool {
+  any entry in catalog {
+    entry.number == part.number and entry.kind == kind and any years in entry.fits {
+      years.model == repair.model and years.from <= repair.year <= years.to
+    }
+  }
+}
+
+// Rule 3: it's a spare, or it's in a donor that isn't a customer's.
+pub spec fn is_no_customers(workshop: Workshop, location: Location) -> Bool {
+  at = location.donor else return true
+  0 <= at < workshop.donors.size and not is_a_customers(workshop.donors[at], workshop.repairs)
+}
+
+spec fn is_a_customers(donor: Donor, repairs: [Repair]) -> Bool {
+  donor.owner == :customer
+    or any repair in repairs { serial_key(repair.serial) == serial_key(donor.serial) }
+}
