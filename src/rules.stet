@@ -11,6 +11,7 @@ pub spec fn keeps_the_rules(workshop: Workshop, plan: Plan) -> Bool {
       is_served_well(workshop, workshop.repairs[at], plan.outcomes[at])
     })
     and uses_nothing_twice(taken(plan))
+    and uses_complete_machines_last(workshop, plan)
 }
 
 // Every part that goes to a repair.
@@ -83,4 +84,38 @@ pub spec fn is_no_customers(workshop: Workshop, location: Location) -> Bool {
 spec fn is_a_customers(donor: Donor, repairs: [Repair]) -> Bool {
   donor.owner == :customer
     or any repair in repairs { serial_key(repair.serial) == serial_key(donor.serial) }
+}
+
+// Rule 7: no part is pulled from a complete machine while a spare or an opened donor has a free one
+// that fits.
+pub spec fn uses_complete_machines_last(workshop: Workshop, plan: Plan) -> Bool {
+  every other: Location { not is_passed_over(workshop, plan, other) }
+}
+
+pub spec fn is_passed_over(workshop: Workshop, plan: Plan, other: Location) -> Bool {
+  not is_in_complete_machine(workshop, other)
+    and is_no_customers(workshop, other)
+    and (every used in taken(plan) { not goes_with(used, other) and not goes_with(other, used) })
+    and any at in 0..min(workshop.repairs.size, plan.outcomes.size) {
+      could_replace_a_pull(workshop, other, workshop.repairs[at], plan.outcomes[at])
+    }
+}
+
+// Whether `other` meets a need of this repair that's met from a complete machine.
+pub spec fn could_replace_a_pull(
+  workshop: Workshop,
+  other: Location,
+  repair: Repair,
+  outcome: Outcome,
+) -> Bool {
+  :finished(parts) = outcome else return false
+  any need in 0..min(parts.size, repair.needs.size) {
+    is_in_complete_machine(workshop, parts[need])
+      and meets_need(workshop, other, repair.needs[need], repair)
+  }
+}
+
+pub spec fn is_in_complete_machine(workshop: Workshop, location: Location) -> Bool {
+  at = location.donor else return false
+  0 <= at < workshop.donors.size and workshop.donors[at].condition == :complete
 }

@@ -13,7 +13,7 @@ pub fn is_safe(workshop: Workshop, plan: Plan) -> Bool {
     if not check_outcome(workshop, workshop.repairs[at], outcome) { return false }
   }
 
-  are_apart(plan.parts())
+  are_apart(plan.parts()) and not overlooks_a_part(workshop, plan)
 }
 
 fn check_outcome(workshop: Workshop, repair: Repair, outcome: Outcome) -> Bool {
@@ -98,4 +98,77 @@ fn is_ours(workshop: Workshop, location: Location) -> Bool {
   donor = workshop.donors.get(location.donor else return true) else return false
   key = serial_key(donor.serial)
   donor.owner is :workshop and workshop.repairs.all(repair => serial_key(repair.serial) != key)
+}
+
+// Whether a spare or an opened donor has a free part that could replace a complete machine's.
+fn overlooks_a_part(workshop: Workshop, plan: Plan) -> Bool {
+  claim result == not rules.uses_complete_machines_last(workshop, plan)
+
+  if overlooks_a_part_in(workshop, plan, none) { return true }
+  for at, donor in workshop.donors {
+    if donor.condition is :opened and overlooks_a_part_in(workshop, plan, at) { return true }
+  }
+
+  false
+}
+
+fn overlooks_a_part_in(workshop: Workshop, plan: Plan, donor: Int?) -> Bool {
+  require if donor is some(at) {
+    0 <= at < workshop.donors.size and workshop.donors[at].condition is :opened
+  }
+
+  claim result == any other: Location {
+    other.donor == donor and rules.is_passed_over(workshop, plan, other)
+  }
+
+  used = plan.parts()
+  for path in paths_in(workshop.parts_of(donor)) {
+    other = Location { donor, path }
+    if used.any(part => contains(part, other) or contains(other, part)) { continue }
+    if is_wanted(workshop, plan, other) and is_ours(workshop, other) { return true }
+  }
+
+  false
+}
+
+// Whether this part meets a need that the plan meets from a complete machine.
+fn is_wanted(workshop: Workshop, plan: Plan, location: Location) -> Bool {
+  claim result == any at in 0..min(workshop.repairs.size, plan.outcomes.size) {
+    rules.could_replace_a_pull(workshop, location, workshop.repairs[at], plan.outcomes[at])
+  }
+
+  part = part_at(workshop, location) else return false
+  if not works(part) { return false }
+
+  // The catalog may be long, so it's searched once here, and not once for each need.
+  entries = workshop.catalog.filter(entry => entry.number == part.number)
+  for at, outcome in plan.outcomes {
+    repair = workshop.repairs[at]
+    for need, pulled in outcome.parts() {
+      donor = workshop.donors[pulled.donor else continue]
+      if donor.condition is :complete and is_compatible(entries, part, repair.needs[need], repair) {
+        return true
+      }
+    }
+  }
+
+  false
+}
+
+fn paths_in(parts: [Part]) -> List<List<Int>> {
+  claim every path: List<Int> {
+    if rules.present(parts, path) is not none { result.has(path) }
+  }
+
+  var paths = List<List<Int>>()
+  for at, part in parts {
+    invariant every path: List<Int> {
+      if rules.present(parts, path) is not none and path[0] < at { paths.has(path) }
+    }
+
+    paths.push([at])
+    paths += paths_in(part.pieces).map(rest => [at] + rest)
+  }
+
+  paths
 }

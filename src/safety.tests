@@ -1,4 +1,5 @@
-import ./samples { job, opened, part, shop }
+import ./samples { complete, job, opened, part, shop }
+import ./workshop { Name }
 
 fn spare(take path: List<Int>) -> Location { Location { donor: none, path } }
 fn in_donor(donor: Int, take path: List<Int>) -> Location { Location { donor, path } }
@@ -53,4 +54,24 @@ test "a customer's part is refused" { expect not accepts(["pump"], [in_donor(eac
 test "a job can't get only some of its parts, or be left out" {
   expect not accepts(["pump", "boiler"], [spare([0])])
   expect not is_safe(shop([job("R", 1, [])]), Plan { outcomes: [] })
+}
+
+// Whether a repair may take a complete machine's cam, and then these parts for its other needs.
+fn accepts_pull(spares: [Part], donors: [Donor], others: [(Name, Location)] = []) -> Bool {
+  repair = job("R", 1, [Name("cam")] + others.map(other => other.0))
+  workshop = shop([repair], spares, [complete("whole", 1, [part("cam")])] + donors)
+  is_safe(workshop, Plan {
+    outcomes: [:finished([in_donor(0, [0])] + others.map(other => other.1))],
+  })
+}
+
+test "a complete machine's part is refused while a spare or an opened donor has a free one" {
+  free = each(part("cam"), part("boiler", [part("pump"), part("group", [part("cam")])]))
+  expect not accepts_pull([free], []) and not accepts_pull([], [opened("O", [free])])
+}
+
+test "a part isn't free if it's broken, a customer's, in a complete machine or in a used assembly" {
+  expect accepts_pull([Part { number: "cam", condition: :broken }, part("pump")], [])
+  expect accepts_pull([], [opened("s-r", [part("cam")]), complete("other", 0, [part("cam")])])
+  expect accepts_pull([part("group", [part("cam")])], [], [("group", spare([0]))])
 }
