@@ -1,7 +1,5 @@
 // A slow and obvious planner for small workshops, which calls nothing of the real one's.
-import random
-import ./samples { complete, entry, job, opened, part, promised }
-import ./workshop { Amount, CatalogEntry, Donor, Euros, Name, Part, Repair, Workshop }
+import ./workshop { Euros, Part, Repair, Workshop }
 
 // A usable part. Its place is its source, -1 for the spares, followed by its path.
 pub data Usable { place: List<Int>, number: Text }
@@ -50,11 +48,52 @@ pub fn meets(shop: Workshop, usable: Usable, repair: Repair, need: Int) -> Bool 
 
 // Each need is a repair's position, and a position in its needs.
 fn can_meet(shop: Workshop, needs: [(Int, Int)], free: [Usable]) -> Bool {
-  (repair, need) = needs.first() else return true
-  free.any(chosen => {
-    meets(shop, chosen, shop.repairs[repair], need)
-      and can_meet(shop, needs[1..], free.filter(other => not overlap(chosen.place, other.place)))
+  can_pick(needs.map(((repair, need)) => {
+    free
+      .filter(usable => meets(shop, usable, shop.repairs[repair], need))
+      .map(usable => usable.place)
+  }))
+}
+
+// Whether one place can be picked from each list, with no two overlapping. Asking `are_enough` and
+// starting with the shortest list only save time.
+fn can_pick(lists: [List<List<Int>>]) -> Bool {
+  if lists.size > 10 and not are_enough(lists) { return false }
+  at = lists.find_min_by(places => places.size) else return true
+  rest = lists[..at] + lists[at + 1..]
+  lists[at].any(picked => {
+    can_pick(rest.map(places => places.filter(place => not overlap(picked, place))))
   })
+}
+
+// Whether each list can have a different place, even if some overlap.
+fn are_enough(lists: [List<List<Int>>]) -> Bool {
+  var owners = Map<List<Int>, Int>()
+  for at in 0..lists.size {
+    var tried = Set<List<Int>>()
+    if not find_room(lists, at, edit owners, edit tried) { return false }
+  }
+
+  true
+}
+
+fn find_room(
+  lists: [List<List<Int>>],
+  at: Int,
+  edit owners: Map<List<Int>, Int>,
+  edit tried: Set<List<Int>>,
+) -> Bool {
+  for place in lists[at] {
+    if not tried.add(place) { continue }
+    if owners.get(place) is some(owner) and not find_room(lists, owner, edit owners, edit tried) {
+      continue
+    }
+
+    owners[place] = at
+    return true
+  }
+
+  false
 }
 
 fn value(repair: Repair) -> Euros { repair.price + (repair.promise?.worth else 0) }
@@ -92,74 +131,4 @@ pub fn subsets(items: [Int]) -> List<List<Int>> {
   first = items.first() else return [[]]
   without = subsets(items[1..])
   without + without.map(rest => [first] + rest)
-}
-
-// Few kinds, years and amounts, so that jobs compete and ties are common.
-pub fn random_workshop(seed: Int) -> Workshop {
-  var rng = random.new(seed)
-  catalog: List<CatalogEntry> = [
-    entry("early pump", "pump", 1960, 1970),
-    entry("late pump", "pump", 1970, 1980),
-    entry("boiler", "boiler"),
-    entry("group", "group"),
-    entry("cam", "cam"),
-    entry("valve", "valve", 1965, 1990),
-  ]
-
-  repairs = List.filled_by(rng.between(1, 5), at => random_repair(edit rng, "R{at}"))
-  spares = random_parts(edit rng, 0, 2, can_be_missing: true)
-  donors = List.filled_by(rng.between(1, 5), at => random_donor(edit rng, at))
-  Workshop { catalog, repairs, spares, donors }
-}
-
-fn random_amount(edit rng: random.Rng, most: Int) -> Amount {
-  Euros.units(rng.between(0, most) * 10_000)
-}
-
-fn random_repair(edit rng: random.Rng, id: Name) -> Repair {
-  kinds: List<Name> = ["pump", "boiler", "group", "cam", "valve"]
-  needs = List.filled_by(rng.between(1, 2), _ => kinds[rng.below(5)])
-  repair = Repair {
-    ..job(id, random_amount(edit rng, 6), needs),
-    year: 1960 + 10 * rng.below(3),
-    warranty: rng.chance(0.35),
-  }
-
-  if rng.chance(0.6) { return repair }
-  promised(repair, "2027-0{rng.between(1, 3)}-01", random_amount(edit rng, 2))
-}
-
-fn random_donor(edit rng: random.Rng, at: Int) -> Donor {
-  // The first may be in for repair.
-  serial: Name = if rng.chance(0.1) { "SR{at}" } else { "D{at}" }
-  is_opened = rng.chance(0.25)
-  parts = random_parts(edit rng, 1, 3, can_be_missing: is_opened)
-  resale = random_amount(edit rng, 5)
-  donor = if is_opened { opened(serial, parts, resale) } else { complete(serial, resale, parts) }
-  Donor { ..donor, owner: if rng.chance(0.1) { :customer } else { :workshop } }
-}
-
-fn random_parts(edit rng: random.Rng, least: Int, most: Int, can_be_missing: Bool) -> List<Part> {
-  group = part("group", [part("valve"), part("cam")])
-  shapes = [
-    part("early pump"),
-    part("late pump"),
-    part("cam"),
-    part("boiler"),
-    group,
-    part("boiler", [group]),
-  ]
-  List.filled_by(rng.between(least, most), _ => {
-    shape = shapes[rng.below(shapes.size)]
-    worn(edit rng, shape, can_be_missing)
-  })
-}
-
-fn worn(edit rng: random.Rng, whole: Part, can_be_missing: Bool) -> Part {
-  pieces = whole.pieces.map(piece => worn(edit rng, piece, can_be_missing))
-  match rng.below(12) {
-    0 => Part { ..whole, pieces, condition: :broken }
-    1 if can_be_missing => Part { ..whole, pieces, condition: :missing }
-    else => Part { ..whole, pieces }
-  }
 }

@@ -1,9 +1,8 @@
 // Compares whole plans with the model's, on random workshops. `make_plan` also checks each of them.
-import ./model { finished, gain, random_workshop, subsets }
+import ./drawn { random_workshop, searchable_count, workshop_count }
+import ./model { finished, gain, subsets }
 import ./samples { job, part, shop }
 import ./stock { Location }
-
-const workshop_count = 600
 
 fn complete_donors(workshop: Workshop) -> List<Int> {
   List
@@ -37,14 +36,14 @@ fn finishes_all(workshop: Workshop, donors: [Int], repairs: [Int]) -> Bool {
 
 test "jobs are finished in order, and no warranty job waits because of a paying one" {
   workshop = random_workshop(each(0..workshop_count))
-  exhaustive_up_to = each(0, 99)
+  exhaustive_up_to = each(0, 14)
   plan = make_plan(workshop, exhaustive_up_to)
   expect finished_in(plan) == finished(workshop, broken_up(workshop, plan))
   expect assured(workshop, exhaustive_up_to).all(at => plan.outcomes[at] is :finished(_))
 }
 
 test "no other choice of machines gains more, or as much with fewer" {
-  workshop = random_workshop(each(0..workshop_count))
+  workshop = random_workshop(each(0..searchable_count))
   chosen = broken_up(workshop, make_plan(workshop))
   (gained, owed) = (gain(workshop, chosen), assured(workshop))
   for other in subsets(complete_donors(workshop)) {
@@ -54,7 +53,7 @@ test "no other choice of machines gains more, or as much with fewer" {
 }
 
 test "step by step, each machine still pays for itself, and so do all of them together" {
-  workshop = random_workshop(each(0..workshop_count))
+  workshop = random_workshop(each(0..searchable_count))
   chosen = broken_up(workshop, make_plan(workshop, exhaustive_up_to: 0))
   (gained, owed) = (gain(workshop, chosen), assured(workshop, exhaustive_up_to: 0))
   for fewer in subsets(chosen).filter(fewer => fewer.size < chosen.size) {
@@ -65,7 +64,7 @@ test "step by step, each machine still pays for itself, and so do all of them to
 }
 
 test "with only warranty jobs, the choice is the best of all" {
-  var workshop = random_workshop(each(0..workshop_count))
+  var workshop = random_workshop(each(0..searchable_count))
   workshop.repairs.retain(repair => repair.warranty)
   best = subsets(complete_donors(workshop)).map(donors => gain(workshop, donors)).max()
   expect gain(workshop, broken_up(workshop, make_plan(workshop))) == best
@@ -79,7 +78,7 @@ fn tier(workshop: Workshop, source: Int) -> Int {
 
 test "no part is taken while a spare or an opened donor that comes first has one free" {
   workshop = random_workshop(each(0..workshop_count))
-  transfers = make_plan(workshop).transfers()
+  transfers = make_plan(workshop, exhaustive_up_to: each(0, 14)).transfers()
   for transfer in transfers {
     others = transfers.filter(other => other != transfer)
     for usable in model.usable_parts(workshop, []) {
@@ -101,6 +100,11 @@ test "the random workshops often break up machines, and often leave jobs waiting
   }
 
   expect several > 30 and waiting_jobs > 100
+}
+
+test "the large workshops often have too many donors to try every combination" {
+  seeds = List.filled_by(workshop_count - searchable_count, at => searchable_count + at)
+  expect seeds.count(seed => not make_plan(random_workshop(seed)).is_exhaustive) > 30
 }
 
 test "an empty workshop has an empty plan, and a job that needs nothing is finished" {
