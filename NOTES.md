@@ -16,7 +16,7 @@
 7. No part is pulled from a complete machine while a spare or an opened donor has a free one that fits.
 
 ## Other rules
-- A donor is a customer's if its `owner` says so, or if any repair has its serial. It's skipped, and listed on the sheet.
+- A donor is a customer's if its `owner` says so, or if any repair has its serial. It's skipped, and listed on the sheet. That holds even if a warranty job could use it and it's only in for a paying repair: rule 3 comes before rule 5.
 - Serials are compared by their letters and digits, ignoring case. Models, kinds, part numbers and repair ids have to match exactly.
 - An assembly with a broken or missing piece can't be used whole, but its good pieces can. A broken assembly's pieces can be used too, and a missing one's can't.
 - Each need takes a part of its own. A repair that needs a group head and a cam doesn't get the cam from inside that group head.

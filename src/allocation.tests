@@ -3,9 +3,7 @@ import ./samples { entry, job, part, shop }
 import ./workshop { Name, Part, Workshop }
 import ./queue { Queue }
 
-fn finishes(workshop: Workshop) -> List<Bool> {
-  Queue(workshop).finishes(workshop.repairs.size, Set())
-}
+fn finishes(workshop: Workshop) -> List<Bool> { Queue(workshop).finishes(Set()) }
 
 test "sixty assemblies that all differ don't take 2^60 tries" {
   bare_groups = each(0, 5)  // These were entered without their pieces.

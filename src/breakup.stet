@@ -2,7 +2,7 @@
 // worth, less what those machines would have sold for.
 import ./queue { Queue }
 import ./waiting
-import ./workshop { Donor, Euros }
+import ./workshop { Donor, Euros, Workshop }
 
 // `kept_whole` is the complete donors that aren't touched. `is_exhaustive` is false if a better
 // choice may have been missed.
@@ -10,21 +10,31 @@ pub data Decision { kept_whole: Set<Int>, is_exhaustive: Bool }
 
 // It tries every combination if at most `exhaustive_up_to` complete donors have a part that's
 // wanted. With more, it improves its choice one step at a time.
-pub fn choose(queue: Queue, donors: [Donor], exhaustive_up_to: Int) -> Decision {
+// The queue has to be the workshop's.
+pub fn choose(workshop: Workshop, queue: Queue, exhaustive_up_to: Int) -> Decision {
   // The warranty jobs are planned alone first. Otherwise it could pay to keep a cheap machine whole
   // just so that a warranty job stays unfinished, and leaves its other parts to a paying job.
-  warranty = Search(queue, donors, queue.jobs.count(job => job.warranty), [])
-  for_warranty = warranty.best_from([], exhaustive_up_to)
-  assured = queue.finishes(warranty.job_count, warranty.kept_whole(for_warranty))
+  alone = plan_warranty_jobs(workshop, exhaustive_up_to)
+  search = Search(queue, workshop.donors, alone.finished)
 
-  everyone = Search(queue, donors, queue.jobs.size, assured)
+  // With no paying jobs, that plan has to stand. A second search step by step could finish more
+  // warranty jobs, and those would then wait as soon as a paying job came in.
+  var chosen = search.evaluate(alone.broken_up) else panic("these donors finished the assured jobs")
+  if queue.jobs.any(job => not job.warranty) { chosen = search.best_from(chosen, exhaustive_up_to) }
   Decision {
-    kept_whole: everyone.kept_whole(everyone.best_from(for_warranty, exhaustive_up_to)),
-    is_exhaustive: everyone.candidates.size <= exhaustive_up_to,
+    kept_whole: search.kept_whole(chosen.broken_up),
+    is_exhaustive: search.candidates.size <= exhaustive_up_to,
   }
 }
 
-data Choice { broken_up: List<Int>, gain: Euros }
+fn plan_warranty_jobs(workshop: Workshop, exhaustive_up_to: Int) -> Choice {
+  queue = Queue.warranty_only(workshop)
+  search = Search(queue, workshop.donors, [])
+  search.best_from(search.evaluate([]) else panic("no job is assured yet"), exhaustive_up_to)
+}
+
+// `finished` says whether each job in the queue is.
+data Choice { broken_up: List<Int>, finished: List<Bool>, gain: Euros }
 
 // A machine has to earn more than it costs, so on a tie it stays whole.
 fn Choice.beats(self, other: Choice) -> Bool {
@@ -34,15 +44,14 @@ fn Choice.beats(self, other: Choice) -> Bool {
 type Search {
   queue: read Queue,
   donors: [Donor],
-  job_count: Int,   // Only this many jobs count, from the head of the queue.
   assured: [Bool],  // Which of the first jobs have to be finished.
   // The complete donors that have a part for a possible job, cheapest first.
   candidates: List<Int>,
   ceiling: Euros,  // What all the possible jobs are worth.
 }
 
-fn Search.new(queue: Queue, donors: [Donor], job_count: Int, assured: [Bool]) -> Search {
-  possible = queue.jobs[..job_count].filter(job => queue.is_possible(job.needs))
+fn Search.new(queue: Queue, donors: [Donor], assured: [Bool]) -> Search {
+  possible = queue.jobs.filter(job => queue.is_possible(job.needs))
   var wanted = Set<Int>()
   for demand in Set.of(possible.flat_map(job => job.needs)) {
     wanted.extend(
@@ -53,19 +62,18 @@ fn Search.new(queue: Queue, donors: [Donor], job_count: Int, assured: [Bool]) ->
   candidates = wanted.keys()
     .filter(at => donors[at].condition is :complete)
     .sorted_by(at => (donors[at].resale, at))
-  Search { queue, donors, job_count, assured, candidates, ceiling: possible.sum(job => job.worth) }
+  Search { queue, donors, assured, candidates, ceiling: possible.sum(job => job.worth) }
 }
 
-// Returns the donors to break up. Those in `start` have to be enough for the assured jobs.
-fn Search.best_from(self, start: [Int], exhaustive_up_to: Int) -> List<Int> {
-  var best = @evaluate(start) else panic("the assured jobs were finished with these donors")
+fn Search.best_from(self, take start: Choice, exhaustive_up_to: Int) -> Choice {
+  var best = start
   if @candidates.size <= exhaustive_up_to {
     @try_every_set([], @candidates, edit best)
   } else {
     @climb(edit best)
   }
 
-  best.broken_up
+  best
 }
 
 // Tries `chosen` with each subset of `rest`.
@@ -77,10 +85,9 @@ fn Search.try_every_set(self, chosen: [Int], rest: [Int], edit best: Choice) {
 
 // Makes any move that leads to a better choice, until none does.
 fn Search.climb(self, edit best: Choice) {
-  // Starting from every machine finds groups that only pay when they're all broken up.
-  _ = @try_move(@candidates, edit best)
   loop {
-    var has_improved = false
+    // Starting from every machine finds groups that only pay when they're all broken up.
+    var has_improved = @try_move(@candidates, edit best)
     for group in @moves(best.broken_up) {
       is_chosen = group.all(donor => best.broken_up.has(donor))
       moved = @candidates.filter(donor => {
@@ -97,7 +104,7 @@ fn Search.climb(self, edit best: Choice) {
 // The groups of donors to try adding or removing: each one, and those that a job is waiting for.
 fn Search.moves(self, broken_up: [Int]) -> List<List<Int>> {
   var groups = @candidates.map(donor => List.filled(1, donor))
-  for reason in waiting.reasons(@queue, @job_count, @kept_whole(broken_up)) {
+  for reason in waiting.reasons(@queue, @kept_whole(broken_up)) {
     if reason is some(:donors_kept_whole(donors)) { groups.push_unique(donors) }
   }
 
@@ -122,8 +129,9 @@ fn Search.try_move(self, broken_up: [Int], edit best: Choice) -> Bool {
 
 // Returns none if an assured job would be left waiting.
 fn Search.evaluate(self, broken_up: [Int]) -> Choice? {
+  finished = @queue.finishes(@kept_whole(broken_up))
   var gain = -@cost(broken_up)
-  for at, is_finished in @queue.finishes(@job_count, @kept_whole(broken_up)) {
+  for at, is_finished in finished {
     if is_finished {
       gain += @queue.jobs[at].worth
     } else if @assured.get(at) is some(true) {
@@ -131,7 +139,7 @@ fn Search.evaluate(self, broken_up: [Int]) -> Choice? {
     }
   }
 
-  Choice { broken_up, gain }
+  Choice { broken_up, finished, gain }
 }
 
 fn Search.cost(self, broken_up: [Int]) -> Euros { broken_up.sum(at => @donors[at].resale) }

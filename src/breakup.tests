@@ -1,10 +1,10 @@
 import ./samples { complete, job, opened, part, promised, shop, under_warranty }
-import ./workshop { Repair, Workshop }
+import ./workshop { Repair }
 
 // Both ways of searching have to agree on these small cases.
 fn broken_up(workshop: Workshop) -> List<Text> {
-  kept_whole = choose(Queue(workshop), workshop.donors, 99).kept_whole
-  expect choose(Queue(workshop), workshop.donors, 0).kept_whole == kept_whole
+  kept_whole = choose(workshop, Queue(workshop), 99).kept_whole
+  expect choose(workshop, Queue(workshop), 0).kept_whole == kept_whole
   var serials = List<Text>()
   for at, donor in workshop.donors {
     if donor.condition is :complete and not kept_whole.has(at) { serials.push(donor.serial) }
@@ -103,6 +103,32 @@ test "three machines that only pay together are found" {
 
 test "only machines with a wanted part count toward the limit on trying everything" {
   donors = [complete("P", 1, [part("pump")]), complete("B", 1, [part("boiler")])]
-  queue = Queue(shop([job("R", 9, ["pump"])], [], donors))
-  expect choose(queue, donors, 1).is_exhaustive and not choose(queue, donors, 0).is_exhaustive
+  workshop = shop([job("R", 9, ["pump"])], [], donors)
+  expect choose(workshop, Queue(workshop), 1).is_exhaustive
+  expect not choose(workshop, Queue(workshop), 0).is_exhaustive
+}
+
+test "step by step, a paying job doesn't displace a warranty job that's finished without it" {
+  warranty_jobs = [
+    under_warranty(job("W1", 800, ["boiler"])),
+    under_warranty(job("W2", 300, ["boiler", "valve"])),
+  ]
+
+  donors = [
+    complete("D1", 400, [part("boiler"), part("valve")]),
+    complete("D2", 0, [part("valve")]),
+    complete("D3", 400, [part("boiler"), part("boiler")]),
+  ]
+
+  expect broken_up(shop(warranty_jobs, [], donors)) == ["D2", "D3"]
+  busier = shop(warranty_jobs + [job("A", 700, ["boiler"])], [], donors)
+  queue = Queue(busier)
+  expect queue.finishes(choose(busier, queue, 0).kept_whole)[..2] == [true, true]
+}
+
+test "a paying job can help to finish a warranty job that would wait alone" {
+  warranty_job = under_warranty(job("W", 100, ["pump"]))
+  donors = [complete("D", 500, [part("pump"), part("cam")])]
+  expect broken_up(shop([warranty_job], [], donors)) == []
+  expect broken_up(shop([warranty_job, job("A", 450, ["cam"])], [], donors)) == ["D"]
 }

@@ -1,22 +1,43 @@
 // Random workshops for tests. Each seed always gives the same one.
 import random
-import ./samples { complete, entry, job, opened, part, promised }
+import ./samples { complete, entry, job, opened, part, promised, shop }
 import ./workshop { Amount, CatalogEntry, Donor, Euros, ModelYears, Name, Part, Repair, Workshop }
 
 // The seeds run from small workshops to large. Below `searchable_count`, the model can try every
 // choice of machines.
 const small_count = 600
-pub const searchable_count = 1200
-pub const workshop_count = 1260
+const uncrowded_count = 1200
+pub const searchable_count = 1800
+pub const workshop_count = 1860
 
 pub fn random_workshop(seed: Int) -> Workshop {
   if seed < small_count {
     small_workshop(seed)
-  } else if seed < searchable_count {
+  } else if seed < uncrowded_count {
     mixed_workshop(seed, repair_count: 6 + seed % 7, donor_count: 6 + seed % 4)
+  } else if seed < searchable_count {
+    crowded_workshop(seed)
   } else {
     large_workshop(seed)
   }
+}
+
+// Warranty jobs and paying ones compete for complete machines that cost about what a job is worth,
+// which is where rules 5 and 6 pull against each other.
+pub fn crowded_workshop(seed: Int) -> Workshop {
+  var rng = random.new(seed)
+  kinds: List<Name> = ["pump", "boiler", "cam", "valve"]
+  repairs = List.filled_by(rng.between(4, 9), at => {
+    needs = List.filled_by(rng.between(1, 2), _ => kinds[rng.below(4)])
+    Repair { ..job("R{at}", random_amount(edit rng, 9), needs), warranty: rng.chance(0.6) }
+  })
+
+  donors = List.filled_by(rng.between(3, 6), at => {
+    parts = List.filled_by(rng.between(1, 3), _ => part(kinds[rng.below(4)]))
+    complete("D{at}", random_amount(edit rng, 9), parts)
+  })
+
+  shop(repairs, [], donors)
 }
 
 // It has no assemblies, which would take the model too long at this size.

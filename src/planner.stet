@@ -23,9 +23,9 @@ pub fn make_plan(workshop: Workshop, exhaustive_up_to: Int = 14) -> Plan {
 
 fn propose(workshop: Workshop, exhaustive_up_to: Int) -> Plan {
   queue = Queue(workshop)
-  decision = breakup.choose(queue, workshop.donors, exhaustive_up_to)
+  decision = breakup.choose(workshop, queue, exhaustive_up_to)
   parts = queue.serve(decision.kept_whole)
-  reasons = waiting.reasons(queue, queue.jobs.size, decision.kept_whole)
+  reasons = waiting.reasons(queue, decision.kept_whole)
 
   in_entry_order = List.filled_by(queue.jobs.size, at => at).sorted_by(at => queue.jobs[at].repair)
   outcomes = in_entry_order.map(at => match (parts[at], reasons[at]) {

@@ -19,14 +19,16 @@ fn finished_in(plan: Plan) -> List<Int> {
   List.filled_by(plan.outcomes.size, at => at).filter(at => plan.outcomes[at] is :finished(_))
 }
 
-// The warranty jobs that are finished when the paying jobs need a part that doesn't exist.
+// The warranty jobs that are finished when the paying jobs are taken off the list. Their machines
+// are still their customers'.
 fn assured(workshop: Workshop, exhaustive_up_to: Int = 99) -> List<Int> {
-  var alone = copy workshop
-  for edit repair in alone.repairs {
-    if not repair.warranty { repair.needs = ["unobtainable"] }
+  kept = List.filled_by(workshop.repairs.size, at => at).filter(at => workshop.repairs[at].warranty)
+  var alone = Workshop { ..workshop, repairs: kept.map(at => workshop.repairs[at]) }
+  for edit donor in alone.donors {
+    if workshop.repairs.any(repair => repair.serial == donor.serial) { donor.owner = :customer }
   }
 
-  finished_in(make_plan(alone, exhaustive_up_to))
+  finished_in(make_plan(alone, exhaustive_up_to)).map(at => kept[at])
 }
 
 fn finishes_all(workshop: Workshop, donors: [Int], repairs: [Int]) -> Bool {

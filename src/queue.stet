@@ -40,9 +40,18 @@ pub type Queue {
 
 // The workshop has to be valid.
 pub fn Queue.new(workshop: Workshop) -> Queue {
+  queue_of(workshop, serving_order(workshop.repairs))
+}
+
+// The queue as it would be with no paying jobs. Its jobs are the first ones of the whole queue.
+pub fn Queue.warranty_only(workshop: Workshop) -> Queue {
+  queue_of(workshop, serving_order(workshop.repairs).filter(at => workshop.repairs[at].warranty))
+}
+
+fn queue_of(workshop: Workshop, order: [Int]) -> Queue {
   stock = Stock(workshop)
   var demands = Map<List<Int>, Int>()
-  jobs = serving_order(workshop.repairs).map(at => {
+  jobs = order.map(at => {
     repair = workshop.repairs[at]
     needs = repair.needs.map(kind => {
       next = demands.size
@@ -55,11 +64,11 @@ pub fn Queue.new(workshop: Workshop) -> Queue {
   Queue { demands: Demands(stock, workshop.catalog, demands.keys()), stock, jobs }
 }
 
-// Goes down the first `count` jobs, and finishes each one that can be finished along with those
-// before it. Returns whether each was.
-pub fn Queue.finishes(self, count: Int, kept_whole: Set<Int>) -> List<Bool> {
+// Goes down the jobs, and finishes each one that can be finished along with those before it.
+// Returns whether each was.
+pub fn Queue.finishes(self, kept_whole: Set<Int>) -> List<Bool> {
   var allocation = Allocation(@stock, @demands, kept_whole)
-  @jobs[..count].map(job => allocation.add(job.needs))
+  @jobs.map(job => allocation.add(job.needs))
 }
 
 // Whether a job could be finished if it had every spare and every donor to itself.

@@ -3,11 +3,11 @@ import ./allocation { Allocation }
 import ./plan { Reason }
 import ./queue { Queue }
 
-// Returns a reason for each of the first `count` jobs, or none for one that's finished.
-pub fn reasons(queue: Queue, count: Int, kept_whole: Set<Int>) -> List<Reason?> {
+// Returns a reason for each job, or none for one that's finished.
+pub fn reasons(queue: Queue, kept_whole: Set<Int>) -> List<Reason?> {
   var served = Allocation(queue.stock, queue.demands, kept_whole)
   var untouched = Allocation(queue.stock, queue.demands, Set())
-  queue.jobs[..count].map(job => {
+  queue.jobs.map(job => {
     if served.add(job.needs) { return none }
 
     alone = untouched.trial(job.needs, Set())

@@ -3,7 +3,7 @@ import ./workshop { Workshop }
 
 fn with_donors_whole(workshop: Workshop) -> List<Reason?> {
   kept_whole = Set.of(List.filled_by(workshop.donors.size, at => at))
-  reasons(Queue(workshop), workshop.repairs.size, kept_whole)
+  reasons(Queue(workshop), kept_whole)
 }
 
 test "a part that's nowhere is told apart from one that went to a job ahead" {
