@@ -1,5 +1,6 @@
 // Chooses the complete donors to break up, for the greatest gain: what the finished repairs are
-// worth, less what those machines would have sold for.
+// worth, less what those machines would have sold for. A choice only counts if it finishes the
+// assured warranty jobs (rule 5), and each of its machines is justified (rule 6).
 import ./queue { Queue }
 import ./waiting
 import ./workshop { Donor, Euros, Workshop }
@@ -41,6 +42,26 @@ fn Choice.beats(self, other: Choice) -> Bool {
   @gain > other.gain or (@gain == other.gain and @broken_up.size < other.broken_up.size)
 }
 
+// Whether `other` breaks up all of this choice's machines, and any more don't pay for themselves.
+fn Choice.undercuts(self, other: Choice) -> Bool {
+  @gain >= other.gain and @broken_up.all(donor => other.broken_up.has(donor))
+}
+
+type Findings {
+  start: Choice,
+  accepted: List<Choice> = [],  // Each of these beats `start` and those before it.
+  refused: List<Choice> = [],   // These would have been accepted, but for an unjustified machine.
+}
+
+fn Findings.best(self) -> read Choice { @accepted.last() else @start }
+
+// What it undercuts is ruled out with it. Otherwise more machines could be broken up at a loss,
+// just to finish a repair that makes the unjustified one look justified.
+fn Findings.refuse(edit self, take choice: Choice) {
+  @accepted.retain(other => not choice.undercuts(other))
+  @refused.push(choice)
+}
+
 type Search {
   queue: read Queue,
   donors: [Donor],
@@ -66,38 +87,40 @@ fn Search.new(queue: Queue, donors: [Donor], assured: [Bool]) -> Search {
 }
 
 fn Search.best_from(self, take start: Choice, exhaustive_up_to: Int) -> Choice {
-  var best = start
+  var found = Findings { start }
   if @candidates.size <= exhaustive_up_to {
-    @try_every_set([], @candidates, edit best)
+    @try_every_set([], @candidates, edit found)
   } else {
-    @climb(edit best)
+    @climb(edit found)
   }
 
-  best
+  found.best()
 }
 
-// Tries `chosen` with each subset of `rest`.
-fn Search.try_every_set(self, chosen: [Int], rest: [Int], edit best: Choice) {
-  if @ceiling - @cost(chosen) < best.gain { return }
-  if @evaluate(chosen) is some(choice) and choice.beats(best) { best = choice }
-  for at, donor in rest { @try_every_set(chosen + [donor], rest[at + 1..], edit best) }
+// Tries `chosen` with each subset of `rest`. Each set comes after its own subsets, so a choice
+// that's accepted is never ruled out later, and it's safe to skip what can't beat it.
+fn Search.try_every_set(self, chosen: [Int], rest: [Int], edit found: Findings) {
+  if @ceiling - @cost(chosen) < found.best().gain { return }
+  if @evaluate(chosen) is some(choice) { _ = @offer(choice, edit found) }
+  for at, donor in rest { @try_every_set([donor] + chosen, rest[..at], edit found) }
 }
 
 // Makes any move that leads to a better choice, until none does.
-fn Search.climb(self, edit best: Choice) {
+fn Search.climb(self, edit found: Findings) {
   loop {
     // Starting from every machine finds groups that only pay when they're all broken up.
-    var has_improved = @try_move(@candidates, edit best)
-    for group in @moves(best.broken_up) {
-      is_chosen = group.all(donor => best.broken_up.has(donor))
+    var has_moved = @try_move(@candidates, edit found)
+    for group in @moves(found.best().broken_up) {
+      current = found.best().broken_up
+      is_chosen = group.all(donor => current.has(donor))
       moved = @candidates.filter(donor => {
-        if group.has(donor) { not is_chosen } else { best.broken_up.has(donor) }
+        if group.has(donor) { not is_chosen } else { current.has(donor) }
       })
 
-      if @try_move(moved, edit best) { has_improved = true }
+      if @try_move(moved, edit found) { has_moved = true }
     }
 
-    if not has_improved { return }
+    if not has_moved { return }
   }
 }
 
@@ -113,19 +136,49 @@ fn Search.moves(self, broken_up: [Int]) -> List<List<Int>> {
 
 // A move can make other machines needless, so it's judged after sparing those, dearest first. That
 // turns adding a machine into a swap, and removing one into removing the others that its jobs used.
-fn Search.try_move(self, broken_up: [Int], edit best: Choice) -> Bool {
+fn Search.try_move(self, broken_up: [Int], edit found: Findings) -> Bool {
   var choice = @evaluate(broken_up) else return false
 
   // The new machines are tried last, or the move would often just be undone.
-  for donor in broken_up.reversed().sorted_by(donor => not best.broken_up.has(donor)) {
-    fewer = @evaluate(choice.broken_up.filter(other => other != donor)) else continue
+  for donor in broken_up.reversed().sorted_by(donor => not found.best().broken_up.has(donor)) {
+    fewer = @evaluate(without(choice.broken_up, donor)) else continue
     if fewer.beats(choice) { choice = fewer }
   }
 
-  if not choice.beats(best) { return false }
-  best = choice
-  true
+  @offer(choice, edit found)
 }
+
+// Every choice is accepted or refused here. Returns whether that changed which is the best.
+fn Search.offer(self, take choice: Choice, edit found: Findings) -> Bool {
+  if not choice.beats(found.best()) { return false }
+  if found.refused.any(other => other.undercuts(choice)) { return false }
+  donor = @unjustified_donor(choice) else {
+    found.accepted.push(choice)
+    return true
+  }
+
+  fewer = @evaluate(without(choice.broken_up, donor))
+  rules_out_best = found.accepted.last() is some(best) and choice.undercuts(best)
+  found.refuse(choice)
+  (fewer is some(next) and @offer(next, edit found)) or rules_out_best
+}
+
+// A machine that's worth as much as the repairs that it adds, or more. The dearest is tried first.
+fn Search.unjustified_donor(self, choice: Choice) -> Int? {
+  for donor in reverse choice.broken_up {
+    anyway = @queue.finishes(@kept_whole(without(choice.broken_up, donor)))
+    var added: Euros = 0
+    for at, job in @queue.jobs {
+      if choice.finished[at] and not anyway[at] { added += job.worth }
+    }
+
+    if added <= @donors[donor].resale { return donor }
+  }
+
+  none
+}
+
+fn without(donors: [Int], donor: Int) -> List<Int> { donors.filter(other => other != donor) }
 
 // Returns none if an assured job would be left waiting.
 fn Search.evaluate(self, broken_up: [Int]) -> Choice? {

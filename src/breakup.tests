@@ -1,5 +1,5 @@
 import ./samples { complete, job, opened, part, promised, shop, under_warranty }
-import ./workshop { Repair }
+import ./workshop { Amount, Repair }
 
 // Both ways of searching have to agree on these small cases.
 fn broken_up(workshop: Workshop) -> List<Text> {
@@ -131,4 +131,37 @@ test "a paying job can help to finish a warranty job that would wait alone" {
   donors = [complete("D", 500, [part("pump"), part("cam")])]
   expect broken_up(shop([warranty_job], [], donors)) == []
   expect broken_up(shop([warranty_job, job("A", 450, ["cam"])], [], donors)) == ["D"]
+}
+
+// D2 is justified by the warranty jobs together. With D1 broken up as well, it adds only W1.
+fn with_second_source_of_cams(d2_resale: Amount) -> Workshop {
+  repairs = [
+    under_warranty(job("W1", 500, ["pump"])),
+    under_warranty(job("W2", 300, ["cam"])),
+    job("A", 700, ["cam"]),
+  ]
+
+  shop(
+    repairs,
+    [],
+    [
+      complete("D1", 400, [part("cam"), part("cam")]),
+      complete("D2", d2_resale, [part("pump"), part("cam")]),
+    ],
+  )
+}
+
+test "a machine that an assured warranty job needs still has to be justified" {
+  expect broken_up(with_second_source_of_cams(700)) == ["D2"]
+  expect broken_up(with_second_source_of_cams(500)) == ["D2"]
+  expect broken_up(with_second_source_of_cams(499.99)) == ["D1", "D2"]
+}
+
+test "two machines aren't broken up at a loss to make a third look justified" {
+  // With all four broken up, B counts toward each of D2, D3 and D4.
+  var workshop = with_second_source_of_cams(700)
+  workshop.repairs.push(job("B", 1000, ["boiler", "valve", "group"]))
+  workshop.donors[1].parts.push(part("boiler"))
+  workshop.donors += [complete("D3", 550, [part("valve")]), complete("D4", 550, [part("group")])]
+  expect broken_up(workshop) == ["D2"]
 }

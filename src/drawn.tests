@@ -5,26 +5,22 @@ import ./workshop { Amount, CatalogEntry, Donor, Euros, ModelYears, Name, Part, 
 
 // The seeds run from small workshops to large. Below `searchable_count`, the model can try every
 // choice of machines.
-const small_count = 600
-const uncrowded_count = 1200
-pub const searchable_count = 1800
-pub const workshop_count = 1860
+pub const searchable_count = 2800
+pub const workshop_count = 2860
 
 pub fn random_workshop(seed: Int) -> Workshop {
-  if seed < small_count {
-    small_workshop(seed)
-  } else if seed < uncrowded_count {
-    mixed_workshop(seed, repair_count: 6 + seed % 7, donor_count: 6 + seed % 4)
-  } else if seed < searchable_count {
-    crowded_workshop(seed)
-  } else {
-    large_workshop(seed)
+  if seed >= searchable_count { return large_workshop(seed) }
+  match seed {
+    0..=599 => small_workshop(seed)
+    600..=1199 => mixed_workshop(seed, repair_count: 6 + seed % 7, donor_count: 6 + seed % 4)
+    1200..=1799 => crowded_workshop(seed)
+    else => dear_workshop(seed)
   }
 }
 
 // Warranty jobs and paying ones compete for complete machines that cost about what a job is worth,
 // which is where rules 5 and 6 pull against each other.
-pub fn crowded_workshop(seed: Int) -> Workshop {
+fn crowded_workshop(seed: Int) -> Workshop {
   var rng = random.new(seed)
   kinds: List<Name> = ["pump", "boiler", "cam", "valve"]
   repairs = List.filled_by(rng.between(4, 9), at => {
@@ -38,6 +34,17 @@ pub fn crowded_workshop(seed: Int) -> Workshop {
   })
 
   shop(repairs, [], donors)
+}
+
+// A crowded workshop in which it mostly takes several jobs to justify a machine.
+fn dear_workshop(seed: Int) -> Workshop {
+  var workshop = crowded_workshop(seed)
+  for edit donor in workshop.donors { donor.resale += 300 }
+  for edit repair in workshop.repairs {
+    if repair.warranty { repair.needs.truncate(1) } else { repair.price += 400 }
+  }
+
+  workshop
 }
 
 // It has no assemblies, which would take the model too long at this size.
@@ -125,7 +132,7 @@ fn worn(edit rng: random.Rng, whole: Part, can_be_missing: Bool) -> Part {
 const models: List<Name> = ["E61", "Lambro", "Orione"]
 
 // Three models, each with part numbers of its own that may also fit the others in some years.
-pub fn mixed_workshop(seed: Int, repair_count: Int, donor_count: Int) -> Workshop {
+fn mixed_workshop(seed: Int, repair_count: Int, donor_count: Int) -> Workshop {
   var rng = random.new(seed), catalog = List<CatalogEntry>()
   for model in models {
     for name in ["early pump", "late pump", "boiler", "group", "cam", "valve"] {

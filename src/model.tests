@@ -127,6 +127,16 @@ pub fn gain(shop: Workshop, broken_up: [Int]) -> Euros {
     - broken_up.sum(at => shop.donors[at].resale)
 }
 
+// Rule 6: each machine is worth less than the repairs that would wait if it were kept whole.
+pub fn is_justified(shop: Workshop, broken_up: [Int]) -> Bool {
+  done = finished(shop, broken_up)
+  broken_up.all(donor => {
+    anyway = finished(shop, broken_up.filter(other => other != donor))
+    added = done.filter(at => not anyway.has(at))
+    added.sum(at => value(shop.repairs[at])) > shop.donors[donor].resale
+  })
+}
+
 pub fn subsets(items: [Int]) -> List<List<Int>> {
   first = items.first() else return [[]]
   without = subsets(items[1..])

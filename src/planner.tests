@@ -1,6 +1,6 @@
 // Compares whole plans with the model's, on random workshops. `make_plan` also checks each of them.
 import ./drawn { random_workshop, searchable_count, workshop_count }
-import ./model { finished, gain, subsets }
+import ./model { finished, gain, is_justified, subsets }
 import ./samples { job, part, shop }
 import ./stock { Location }
 
@@ -44,25 +44,47 @@ test "jobs are finished in order, and no warranty job waits because of a paying 
   expect assured(workshop, exhaustive_up_to).all(at => plan.outcomes[at] is :finished(_))
 }
 
-test "no other choice of machines gains more, or as much with fewer" {
-  workshop = random_workshop(each(0..searchable_count))
-  chosen = broken_up(workshop, make_plan(workshop))
-  (gained, owed) = (gain(workshop, chosen), assured(workshop))
-  for other in subsets(complete_donors(workshop)) {
-    if not finishes_all(workshop, other, owed) { continue }
-    expect (gain(workshop, other), -other.size) <= (gained, -chosen.size)
-  }
+test "each machine that's broken up adds repairs that are worth more than it is" {
+  workshop = random_workshop(each(0..workshop_count))
+  plan = make_plan(workshop, exhaustive_up_to: each(0, 14))
+  expect is_justified(workshop, broken_up(workshop, plan))
 }
 
-test "step by step, each machine still pays for itself, and so do all of them together" {
-  workshop = random_workshop(each(0..searchable_count))
-  chosen = broken_up(workshop, make_plan(workshop, exhaustive_up_to: 0))
-  (gained, owed) = (gain(workshop, chosen), assured(workshop, exhaustive_up_to: 0))
-  for fewer in subsets(chosen).filter(fewer => fewer.size < chosen.size) {
-    expect gain(workshop, fewer) < gained or not finishes_all(workshop, fewer, owed)
+// Whether some of these machines could stay whole at no loss, with the `owed` jobs still finished.
+fn is_wasteful(workshop: Workshop, donors: [Int], owed: [Int]) -> Bool {
+  gained = gain(workshop, donors)
+  subsets(donors).any(fewer => {
+    fewer.size < donors.size
+      and gain(workshop, fewer) >= gained
+      and finishes_all(workshop, fewer, owed)
+  })
+}
+
+test "no other choice that the rules allow gains more, or as much with fewer machines" {
+  set_time_limit(120s)
+  var ruled_out = 0
+  for seed in 0..searchable_count {
+    workshop = random_workshop(seed)
+    chosen = broken_up(workshop, make_plan(workshop))
+    (gained, owed) = (gain(workshop, chosen), assured(workshop))
+    for other in subsets(complete_donors(workshop)) {
+      if (gain(workshop, other), -other.size) <= (gained, -chosen.size) { continue }
+      if not finishes_all(workshop, other, owed) or is_wasteful(workshop, other, owed) { continue }
+      expect (seed, is_justified(workshop, other)) == (seed, false)
+      ruled_out += 1
+    }
   }
 
-  expect chosen.is_empty() or gained > 0
+  // The drawn workshops include some where it's rule 6 that decides.
+  expect ruled_out >= 10
+}
+
+test "no group of machines is broken up at a loss, unless an assured job needs it" {
+  workshop = random_workshop(each(0..searchable_count))
+  exhaustive_up_to = each(0, 14)
+  chosen = broken_up(workshop, make_plan(workshop, exhaustive_up_to))
+  expect not is_wasteful(workshop, chosen, assured(workshop, exhaustive_up_to))
+  expect chosen.is_empty() or gain(workshop, chosen) > 0
 }
 
 test "with only warranty jobs, the choice is the best of all" {
