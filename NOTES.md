@@ -26,5 +26,6 @@
 - A machine that a warranty job justifies is broken up even if finishing that job takes a spare from a paying job that's worth more.
 - Two repairs on the same machine are separate jobs. A repair that needs no parts counts as finished, and one that needs a kind that isn't in the catalog waits.
 - A workshop is refused if it has an unknown field, a negative amount, amounts too large to add up, a part that isn't in the catalog, a complete donor with a missing part, or the same part number, repair id or donor serial twice.
+- A waiting job's reason names one set of complete donors that has what it lacks, which may not be the cheapest. It says whether breaking those up would finish this job, or would supply one that waits ahead of it instead.
 - On the sheet, `#2` is the second part in the list where it was entered, and `>` goes down into an assembly.
 - Nothing is saved. After stripping, the owner marks the donor `opened` and its parts `missing`.

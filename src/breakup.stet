@@ -127,10 +127,7 @@ fn Search.climb(self, edit found: Findings) {
 // The groups of donors to try adding or removing: each one, and those that a job is waiting for.
 fn Search.moves(self, broken_up: [Int]) -> List<List<Int>> {
   var groups = @candidates.map(donor => List.filled(1, donor))
-  for reason in waiting.reasons(@queue, @kept_whole(broken_up)) {
-    if reason is some(:donors_kept_whole(donors)) { groups.push_unique(donors) }
-  }
-
+  for donors in waiting.wanted_donors(@queue, @kept_whole(broken_up)) { groups.push_unique(donors) }
   groups
 }
 

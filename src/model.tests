@@ -47,7 +47,7 @@ pub fn meets(shop: Workshop, usable: Usable, repair: Repair, need: Int) -> Bool 
 }
 
 // Each need is a repair's position, and a position in its needs.
-fn can_meet(shop: Workshop, needs: [(Int, Int)], free: [Usable]) -> Bool {
+pub fn can_meet(shop: Workshop, needs: [(Int, Int)], free: [Usable]) -> Bool {
   can_pick(needs.map(((repair, need)) => {
     free
       .filter(usable => meets(shop, usable, shop.repairs[repair], need))
@@ -98,9 +98,8 @@ fn find_room(
 
 fn value(repair: Repair) -> Euros { repair.price + (repair.promise?.worth else 0) }
 
-// The repairs that are finished if these donors are broken up, in the order that they were entered.
-pub fn finished(shop: Workshop, broken_up: [Int]) -> List<Int> {
-  order = List.filled_by(shop.repairs.size, at => at).sorted_by(at => {
+pub fn order(shop: Workshop) -> List<Int> {
+  List.filled_by(shop.repairs.size, at => at).sorted_by(at => {
     repair = shop.repairs[at]
     (
       not repair.warranty,
@@ -108,11 +107,18 @@ pub fn finished(shop: Workshop, broken_up: [Int]) -> List<Int> {
       repair.promise.map(promise => "{promise.due}") else "never",
     )
   })
+}
 
+pub fn needs_of(shop: Workshop, repair: Int) -> List<(Int, Int)> {
+  List.filled_by(shop.repairs[repair].needs.size, need => (repair, need))
+}
+
+// The repairs that are finished if these donors are broken up, in the order that they were entered.
+pub fn finished(shop: Workshop, broken_up: [Int]) -> List<Int> {
   free = usable_parts(shop, broken_up)
   var done = List<Int>(), needs = List<(Int, Int)>()
-  for at in order {
-    more = List.filled_by(shop.repairs[at].needs.size, need => (at, need)) + needs
+  for at in order(shop) {
+    more = needs_of(shop, at) + needs
     if can_meet(shop, more, free) {
       done.push(at)
       needs = more

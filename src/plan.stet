@@ -10,11 +10,12 @@ pub type Outcome =
   | finished(List<Location>)  // A part for each of the repair's needs, in the same order.
   | waiting(Reason)
 
-// Why a repair waits. The first two list positions in its needs.
+// Why a repair waits. The first two list positions in its needs, and the others in the donors.
 pub type Reason =
-  | no_part(List<Int>)            // There wouldn't be enough even if it had everything to itself.
-  | parts_spoken_for(List<Int>)   // What there is goes to jobs ahead of it.
-  | donors_kept_whole(List<Int>)  // Breaking up these donors would supply it.
+  | no_part(List<Int>)              // There wouldn't be enough even if it had everything to itself.
+  | parts_spoken_for(List<Int>)     // What there is goes to jobs ahead of it.
+  | donors_kept_whole(List<Int>)    // Breaking up these donors would supply it.
+  | behind_waiting_jobs(List<Int>)  // These have its parts, but a job ahead would come first.
 
 // One part's move, to meet the repair's need at position `need`.
 pub data Transfer { from: Location, repair: Int, need: Int }

@@ -1,6 +1,7 @@
 // Compares whole plans with the model's, on random workshops. `make_plan` also checks each of them.
 import ./drawn { random_workshop, searchable_count, workshop_count }
 import ./model { finished, gain, is_justified, subsets }
+import ./plan { Reason }
 import ./samples { job, part, shop }
 import ./stock { Location }
 
@@ -114,16 +115,64 @@ test "no part is taken while a spare or an opened donor that comes first has one
   }
 }
 
-test "the random workshops often break up machines, and often leave jobs waiting" {
-  var several = 0, waiting_jobs = 0
+// The needs of a repair that can't be met, along with those of the jobs `ahead` and its own
+// earlier ones, if every machine is broken up.
+fn unmet(workshop: Workshop, ahead: [Int], repair: Int) -> List<Int> {
+  free = model.usable_parts(workshop, complete_donors(workshop))
+  var met = ahead.flat_map(at => model.needs_of(workshop, at)), lacking = List<Int>()
+  for need in model.needs_of(workshop, repair) {
+    if model.can_meet(workshop, met + [need], free) { met.push(need) } else { lacking.push(need.1) }
+  }
+
+  lacking
+}
+
+fn expect_true_reason(workshop: Workshop, plan: Plan, earlier: [Int], repair: Int, reason: Reason) {
+  chosen = broken_up(workshop, plan)
+  ahead = earlier.filter(at => plan.outcomes[at] is :finished(_))
+  expect (reason is :no_part(_)) == not unmet(workshop, [], repair).is_empty()
+  match reason {
+    :no_part(needs) => expect needs == unmet(workshop, [], repair)
+    :parts_spoken_for(needs) => expect needs == unmet(workshop, ahead, repair) and needs.size > 0
+    :donors_kept_whole(donors) | :behind_waiting_jobs(donors) => {
+      // They have what it lacks, and it needs every one of them.
+      needs = (ahead + [repair]).flat_map(at => model.needs_of(workshop, at))
+      for named in subsets(donors) {
+        free = model.usable_parts(workshop, chosen + named)
+        expect model.can_meet(workshop, needs, free) == (named == donors)
+      }
+
+      done = finished(workshop, chosen + donors)
+      expect done.has(repair) == (reason is :donors_kept_whole(_))
+      expect done.has(repair) or earlier.any(at => done.has(at) and not ahead.has(at))
+    }
+  }
+}
+
+test "every reason for waiting is true" {
+  workshop = random_workshop(each(0..workshop_count))
+  plan = make_plan(workshop)
+  order = model.order(workshop)
+  for turn, repair in order {
+    :waiting(reason) = plan.outcomes[repair] else continue
+    expect_true_reason(workshop, plan, order[..turn], repair, reason)
+  }
+}
+
+test "the random workshops often break up machines, and often leave jobs waiting for each reason" {
+  var several = 0, outcomes = List<Outcome>()
   for seed in 0..workshop_count {
     workshop = random_workshop(seed)
     plan = make_plan(workshop)
     if broken_up(workshop, plan).size >= 2 { several += 1 }
-    waiting_jobs += plan.outcomes.count(outcome => outcome is :waiting(:donors_kept_whole(_)))
+    outcomes += plan.outcomes
   }
 
-  expect several > 30 and waiting_jobs > 100
+  expect several > 30
+  expect outcomes.count(outcome => outcome is :waiting(:no_part(_))) > 100
+  expect outcomes.count(outcome => outcome is :waiting(:parts_spoken_for(_))) > 100
+  expect outcomes.count(outcome => outcome is :waiting(:donors_kept_whole(_))) > 100
+  expect outcomes.count(outcome => outcome is :waiting(:behind_waiting_jobs(_))) > 100
 }
 
 test "the large workshops often have too many donors to try every combination" {

@@ -79,11 +79,15 @@ fn explanation(workshop: Workshop, repair: Repair, reason: Reason) -> Text {
   match reason {
     :no_part(needs) => "not enough usable parts for: {kinds(repair, needs)}"
     :parts_spoken_for(needs) => "jobs ahead of it get what there is for: {kinds(repair, needs)}"
-    :donors_kept_whole(donors) => {
-      names = donors.map(at => "{workshop.donors[at].serial} (€{workshop.donors[at].resale})")
-      "it would take breaking up {names.join(" and ")}, which isn't justified"
-    }
+    :donors_kept_whole(donors) =>
+      "it would take breaking up {names(workshop, donors)}, which isn't justified"
+    :behind_waiting_jobs(donors) =>
+      "breaking up {names(workshop, donors)} would supply a job that waits ahead of it instead"
   }
+}
+
+fn names(workshop: Workshop, donors: [Int]) -> Text {
+  donors.map(at => "{workshop.donors[at].serial} (€{workshop.donors[at].resale})").join(" and ")
 }
 
 fn kinds(repair: Repair, needs: [Int]) -> Text { needs.map(at => "{repair.needs[at]}").join(", ") }

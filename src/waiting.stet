@@ -5,6 +5,42 @@ import ./queue { Queue }
 
 // Returns a reason for each job, or none for one that's finished.
 pub fn reasons(queue: Queue, kept_whole: Set<Int>) -> List<Reason?> {
+  // The owner may strip a machine on the word of a reason.
+  claim every at, reason in result {
+    if reason is some(:donors_kept_whole(donors)) { would_finish(queue, kept_whole, donors, at) }
+  }
+
+  var found = first_obstacles(queue, kept_whole)
+  for at in 0..found.size {
+    invariant every job in 0..at {
+      if found[job] is some(:donors_kept_whole(donors)) {
+        would_finish(queue, kept_whole, donors, job)
+      }
+    }
+
+    some(:donors_kept_whole(donors)) = found[at] else continue
+    if not would_finish(queue, kept_whole, donors, at) {
+      found[at] = Reason.behind_waiting_jobs(copy donors)
+    }
+  }
+
+  found
+}
+
+// Whether a job is finished if these donors are broken up too, and the whole queue is served again.
+fn would_finish(queue: Queue, kept_whole: Set<Int>, donors: [Int], job: Int) -> Bool {
+  queue.finishes(kept_whole.difference(Set.of(donors)))[job]
+}
+
+// The sets of whole donors that have what some job lacks, whether or not that job would get it.
+pub fn wanted_donors(queue: Queue, kept_whole: Set<Int>) -> List<List<Int>> {
+  first_obstacles(queue, kept_whole).filter_map(reason => {
+    if reason is some(:donors_kept_whole(donors)) { donors } else { none }
+  })
+}
+
+// Each job's reason, supposing that the jobs that wait ahead of it would go on waiting.
+fn first_obstacles(queue: Queue, kept_whole: Set<Int>) -> List<Reason?> {
   var served = Allocation(queue.stock, queue.demands, kept_whole)
   var untouched = Allocation(queue.stock, queue.demands, Set())
   queue.jobs.map(job => {

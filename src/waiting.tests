@@ -1,4 +1,4 @@
-import ./samples { complete, job, part, shop }
+import ./samples { complete, job, part, shop, under_warranty }
 import ./workshop { Workshop }
 
 fn with_donors_whole(workshop: Workshop) -> List<Reason?> {
@@ -27,4 +27,12 @@ test "a machine that the job could do without isn't named" {
   donors = [complete("P", 50, [part("pump")]), complete("both", 99, [part("pump"), part("boiler")])]
   expect with_donors_whole(shop([job("A", 30, ["pump", "boiler"])], [], donors))
     == [Reason.donors_kept_whole([1])]
+}
+
+test "a job isn't told that a machine would supply it, if a job ahead would get the part" {
+  repairs = [under_warranty(job("W", 0, ["pump"])), job("rich", 5000, ["pump"])]
+  expect with_donors_whole(shop(repairs, [], [complete("D", 100, [part("pump")])]))
+    == [Reason.donors_kept_whole([0]), Reason.behind_waiting_jobs([0])]
+  expect with_donors_whole(shop(repairs, [], [complete("D", 100, [part("pump"), part("pump")])]))
+    == [Reason.donors_kept_whole([0]), Reason.donors_kept_whole([0])]
 }
