@@ -7,12 +7,29 @@ import ./workshop { Donor, Euros, Workshop }
 
 // `kept_whole` is the complete donors that aren't touched. `is_exhaustive` is false if a better
 // choice may have been missed.
-pub data Decision { kept_whole: Set<Int>, is_exhaustive: Bool }
+pub data Decision { broken_up: List<Int>, kept_whole: Set<Int>, is_exhaustive: Bool }
 
 // It tries every combination if at most `exhaustive_up_to` complete donors have a part that's
 // wanted. With more, it improves its choice one step at a time.
 // The queue has to be the workshop's.
 pub fn choose(workshop: Workshop, queue: Queue, exhaustive_up_to: Int) -> Decision {
+  claim identical(result.kept_whole, kept_whole(workshop.donors, result.broken_up))
+  claim keeps_assured(
+    queue,
+    workshop.donors,
+    result.broken_up,
+    plan_warranty_jobs(workshop, exhaustive_up_to).finished,
+  )
+
+  // So `assured` is what would really be finished with no paying jobs.
+  claim if queue.jobs.all(job => job.warranty) {
+    result.broken_up == plan_warranty_jobs(workshop, exhaustive_up_to).broken_up
+  }
+
+  claim every donor in result.broken_up {
+    is_justified(queue, workshop.donors, result.broken_up, donor)
+  }
+
   // The warranty jobs are planned alone first. Otherwise it could pay to keep a cheap machine whole
   // just so that a warranty job stays unfinished, and leaves its other parts to a paying job.
   alone = plan_warranty_jobs(workshop, exhaustive_up_to)
@@ -21,11 +38,46 @@ pub fn choose(workshop: Workshop, queue: Queue, exhaustive_up_to: Int) -> Decisi
   // With no paying jobs, that plan has to stand. A second search step by step could finish more
   // warranty jobs, and those would then wait as soon as a paying job came in.
   var chosen = search.evaluate(alone.broken_up) else panic("these donors finished the assured jobs")
+  if search.unjustified_donor(chosen) is not none {
+    panic("the warranty jobs justified these donors")
+  }
+
   if queue.jobs.any(job => not job.warranty) { chosen = search.best_from(chosen, exhaustive_up_to) }
   Decision {
-    kept_whole: search.kept_whole(chosen.broken_up),
+    broken_up: chosen.broken_up,
+    kept_whole: kept_whole(workshop.donors, chosen.broken_up),
     is_exhaustive: search.candidates.size <= exhaustive_up_to,
   }
+}
+
+spec fn finishes(queue: Queue, donors: [Donor], broken_up: [Int], job: Int) -> Bool {
+  queue.finishes(kept_whole(donors, broken_up)).get(job) == true
+}
+
+// Rule 5, where `assured` says which warranty jobs are finished when they're alone.
+spec fn keeps_assured(queue: Queue, donors: [Donor], broken_up: [Int], assured: [Bool]) -> Bool {
+  every job in 0..queue.jobs.size {
+    if assured.get(job) == true { finishes(queue, donors, broken_up, job) }
+  }
+}
+
+// Rule 6, for one machine.
+spec fn is_justified(queue: Queue, donors: [Donor], broken_up: [Int], donor: Int) -> Bool {
+  0 <= donor < donors.size
+    and range_list(0, queue.jobs.size).sum(job => added_worth(queue, donors, broken_up, donor, job))
+      > donors[donor].resale
+}
+
+spec fn added_worth(
+  queue: Queue,
+  donors: [Donor],
+  broken_up: [Int],
+  donor: Int,
+  job: Int,
+) -> Euros {
+  others = broken_up.filter(other => other != donor)
+  is_added = finishes(queue, donors, broken_up, job) and not finishes(queue, donors, others, job)
+  if is_added and 0 <= job < queue.jobs.size { queue.jobs[job].worth } else { 0 }
 }
 
 fn plan_warranty_jobs(workshop: Workshop, exhaustive_up_to: Int) -> Choice {
@@ -86,7 +138,25 @@ fn Search.new(queue: Queue, donors: [Donor], assured: [Bool]) -> Search {
   Search { queue, donors, assured, candidates, ceiling: possible.sum(job => job.worth) }
 }
 
+// Whether a choice says truly which jobs it finishes, and those include the assured ones.
+spec fn Search.is_evaluated(self, choice: Choice) -> Bool {
+  (every job in 0..@queue.jobs.size {
+    (choice.finished.get(job) == true) == finishes(@queue, @donors, choice.broken_up, job)
+  }) and keeps_assured(@queue, @donors, choice.broken_up, @assured)
+}
+
+spec fn Search.allows(self, choice: Choice) -> Bool {
+  @is_evaluated(choice)
+    and every donor in choice.broken_up { is_justified(@queue, @donors, choice.broken_up, donor) }
+}
+
+spec fn Search.allows_all(self, found: Findings) -> Bool {
+  @allows(found.start) and every choice in found.accepted { @allows(choice) }
+}
+
 fn Search.best_from(self, take start: Choice, exhaustive_up_to: Int) -> Choice {
+  claim if @allows(start) { @allows(result) }
+
   var found = Findings { start }
   if @candidates.size <= exhaustive_up_to {
     @try_every_set([], @candidates, edit found)
@@ -100,6 +170,8 @@ fn Search.best_from(self, take start: Choice, exhaustive_up_to: Int) -> Choice {
 // Tries `chosen` with each subset of `rest`. Each set comes after its own subsets, so a choice
 // that's accepted is never ruled out later, and it's safe to skip what can't beat it.
 fn Search.try_every_set(self, chosen: [Int], rest: [Int], edit found: Findings) {
+  claim if @allows_all(old found) { @allows_all(found) }
+
   if @ceiling - @cost(chosen) < found.best().gain { return }
   if @evaluate(chosen) is some(choice) { _ = @offer(choice, edit found) }
   for at, donor in rest { @try_every_set([donor] + chosen, rest[..at], edit found) }
@@ -107,6 +179,8 @@ fn Search.try_every_set(self, chosen: [Int], rest: [Int], edit found: Findings) 
 
 // Makes any move that leads to a better choice, until none does.
 fn Search.climb(self, edit found: Findings) {
+  claim if @allows_all(old found) { @allows_all(found) }
+
   loop {
     // Starting from every machine finds groups that only pay when they're all broken up.
     var has_moved = @try_move(@candidates, edit found)
@@ -127,13 +201,18 @@ fn Search.climb(self, edit found: Findings) {
 // The groups of donors to try adding or removing: each one, and those that a job is waiting for.
 fn Search.moves(self, broken_up: [Int]) -> List<List<Int>> {
   var groups = @candidates.map(donor => List.filled(1, donor))
-  for donors in waiting.wanted_donors(@queue, @kept_whole(broken_up)) { groups.push_unique(donors) }
+  for donors in waiting.wanted_donors(@queue, kept_whole(@donors, broken_up)) {
+    groups.push_unique(donors)
+  }
+
   groups
 }
 
 // A move can make other machines needless, so it's judged after sparing those, dearest first. That
 // turns adding a machine into a swap, and removing one into removing the others that its jobs used.
 fn Search.try_move(self, broken_up: [Int], edit found: Findings) -> Bool {
+  claim if @allows_all(old found) { @allows_all(found) }
+
   var choice = @evaluate(broken_up) else return false
 
   // The new machines are tried last, or the move would often just be undone.
@@ -147,6 +226,9 @@ fn Search.try_move(self, broken_up: [Int], edit found: Findings) -> Bool {
 
 // Every choice is accepted or refused here. Returns whether that changed which is the best.
 fn Search.offer(self, take choice: Choice, edit found: Findings) -> Bool {
+  proved require @is_evaluated(choice)
+  claim if @allows_all(old found) { @allows_all(found) }
+
   if not choice.beats(found.best()) { return false }
   if found.refused.any(other => other.undercuts(choice)) { return false }
   donor = @unjustified_donor(choice) else {
@@ -162,24 +244,45 @@ fn Search.offer(self, take choice: Choice, edit found: Findings) -> Bool {
 
 // A machine that's worth as much as the repairs that it adds, or more. The dearest is tried first.
 fn Search.unjustified_donor(self, choice: Choice) -> Int? {
-  for donor in reverse choice.broken_up {
-    anyway = @queue.finishes(@kept_whole(without(choice.broken_up, donor)))
-    var added: Euros = 0
-    for at, job in @queue.jobs {
-      if choice.finished[at] and not anyway[at] { added += job.worth }
+  proved require @is_evaluated(choice)
+  claim (result is none)
+    == every donor in choice.broken_up { is_justified(@queue, @donors, choice.broken_up, donor) }
+
+  for at, donor in reverse choice.broken_up {
+    invariant every later in at..choice.broken_up.size {
+      is_justified(@queue, @donors, choice.broken_up, choice.broken_up[later])
     }
 
-    if added <= @donors[donor].resale { return donor }
+    if @added_by(choice, donor) <= @donors[donor].resale { return donor }
   }
 
   none
+}
+
+fn Search.added_by(self, choice: Choice, donor: Int) -> Euros {
+  proved require @is_evaluated(choice)
+  claim result == range_list(0, @queue.jobs.size)
+    .sum(job => added_worth(@queue, @donors, choice.broken_up, donor, job))
+
+  anyway = @queue.finishes(kept_whole(@donors, without(choice.broken_up, donor)))
+  var added: Euros = 0
+  for at in 0..@queue.jobs.size {
+    invariant added
+      == range_list(0, at).sum(job => added_worth(@queue, @donors, choice.broken_up, donor, job))
+
+    if choice.finished[at] and not anyway[at] { added += @queue.jobs[at].worth }
+  }
+
+  added
 }
 
 fn without(donors: [Int], donor: Int) -> List<Int> { donors.filter(other => other != donor) }
 
 // Returns none if an assured job would be left waiting.
 fn Search.evaluate(self, broken_up: [Int]) -> Choice? {
-  finished = @queue.finishes(@kept_whole(broken_up))
+  claim if result is some(choice) { choice.broken_up == broken_up and @is_evaluated(choice) }
+
+  finished = @queue.finishes(kept_whole(@donors, broken_up))
   var gain = -@cost(broken_up)
   for at, is_finished in finished {
     if is_finished {
@@ -194,9 +297,13 @@ fn Search.evaluate(self, broken_up: [Int]) -> Choice? {
 
 fn Search.cost(self, broken_up: [Int]) -> Euros { broken_up.sum(at => @donors[at].resale) }
 
-fn Search.kept_whole(self, broken_up: [Int]) -> Set<Int> {
+fn kept_whole(donors: [Donor], broken_up: [Int]) -> Set<Int> {
+  claim every at, donor in donors {
+    result.has(at) != (donor.condition == :opened or broken_up.has(at))
+  }
+
   var kept = Set<Int>()
-  for at, donor in @donors {
+  for at, donor in donors {
     if donor.condition is :complete and not broken_up.has(at) { kept.add(at) }
   }
 

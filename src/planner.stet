@@ -25,6 +25,7 @@ fn propose(workshop: Workshop, exhaustive_up_to: Int) -> Plan {
   queue = Queue(workshop)
   decision = breakup.choose(workshop, queue, exhaustive_up_to)
   parts = queue.serve(decision.kept_whole)
+  if not follows(queue, decision.kept_whole, parts) { panic("the parts don't follow the decision") }
   reasons = waiting.reasons(queue, decision.kept_whole)
 
   in_entry_order = List.filled_by(queue.jobs.size, at => at).sorted_by(at => queue.jobs[at].repair)
@@ -35,4 +36,14 @@ fn propose(workshop: Workshop, exhaustive_up_to: Int) -> Plan {
   })
 
   Plan { outcomes, is_exhaustive: decision.is_exhaustive }
+}
+
+// Rules 5 and 6 are proved of the decision. They only hold for the plan if it finishes the jobs
+// that the decision counted on, and leaves the other machines whole.
+fn follows(queue: Queue, kept_whole: Set<Int>, parts: [List<Int>?]) -> Bool {
+  items = parts.flat_map(given => given else [])
+  parts.map(given => given is not none) == queue.finishes(kept_whole)
+    and not items.any(
+      item => queue.stock.items[item].location.donor is some(at) and kept_whole.has(at)
+    )
 }

@@ -2,7 +2,7 @@
 import ./drawn { random_workshop, searchable_count, workshop_count }
 import ./model { finished, gain, is_justified, subsets }
 import ./plan { Reason }
-import ./samples { job, part, shop }
+import ./samples { complete, job, part, shop }
 import ./stock { Location }
 
 fn complete_donors(workshop: Workshop) -> List<Int> {
@@ -187,4 +187,12 @@ test "an empty workshop has an empty plan, and a job that needs nothing is finis
 
 test "a workshop that's built in code is validated too" {
   expect make_plan(shop(spares: [part("lever")])) fails :unknown_number("lever")
+}
+
+test "parts that stray from the decision are noticed" {
+  donors = [complete("D1", 1, [part("pump")]), complete("D2", 1, [part("pump")])]
+  queue = Queue(shop([job("R", 9, ["pump"])], [], donors))
+  kept_whole = Set.of([1])
+  expect follows(queue, kept_whole, [[0]])
+  expect not follows(queue, kept_whole, [[1]]) and not follows(queue, kept_whole, [none])
 }
