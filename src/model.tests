@@ -1,5 +1,5 @@
 // A slow and obvious planner for small workshops, which calls nothing of the real one's.
-import ./workshop { Euros, Part, Repair, Workshop }
+import ./workshop { Donor, Euros, Part, Repair, Workshop }
 
 // A usable part. Its place is its source, -1 for the spares, followed by its path.
 pub data Usable { place: List<Int>, number: Text }
@@ -7,14 +7,15 @@ pub data Usable { place: List<Int>, number: Text }
 pub fn usable_parts(shop: Workshop, broken_up: [Int]) -> List<Usable> {
   var found = usable_in(shop.spares, [-1])
   for at, donor in shop.donors {
-    if donor.owner is :customer or shop.repairs.any(repair => repair.serial == donor.serial) {
-      continue
-    }
-
+    if is_a_customers(shop, donor) { continue }
     if donor.condition is :opened or broken_up.has(at) { found += usable_in(donor.parts, [at]) }
   }
 
   found
+}
+
+pub fn is_a_customers(shop: Workshop, donor: Donor) -> Bool {
+  donor.owner is :customer or shop.repairs.any(repair => repair.serial == donor.serial)
 }
 
 fn usable_in(parts: [Part], outer: [Int]) -> List<Usable> {

@@ -22,12 +22,23 @@ pub data Transfer { from: Location, repair: Int, need: Int }
 
 // Every part that moves, by source: the spares and then each donor, with parts in their own order.
 pub fn Plan.transfers(self) -> List<Transfer> {
+  claim result.size == @parts().size
+  claim every transfer in result { @makes(transfer) }
+  claim every transfer: Transfer {
+    if @makes(transfer) { result.has(transfer) }
+  }
+
   var transfers = List<Transfer>()
   for repair, outcome in @outcomes {
     for need, from in outcome.parts() { transfers.push(Transfer { from, repair, need }) }
   }
 
   transfers.sorted_by(transfer => (transfer.from.donor else -1, transfer.from.path[..]))
+}
+
+spec fn Plan.makes(self, transfer: Transfer) -> Bool {
+  @outcomes.get(transfer.repair) is some(:finished(parts))
+    and parts.get(transfer.need) == transfer.from
 }
 
 pub fn Outcome.parts(self) -> [Location] {

@@ -17,6 +17,7 @@ pub fn serving_order(repairs: [Repair]) -> List<Int> {
     }
   }
 
+  claim result.size == repairs.size
   claim every at in 0..repairs.size { result.has(at) }
 
   ranked = List.filled_by(repairs.size, at => at).sorted_by(at => urgency(repairs[at]))
