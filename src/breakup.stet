@@ -194,8 +194,21 @@ fn Search.climb(self, edit found: Findings) {
       if @try_move(moved, edit found) { has_moved = true }
     }
 
-    if not has_moved { return }
+    if not has_moved and not @try_sparing_groups(edit found) { return }
   }
+}
+
+// Trying the 1,024 subsets of this many machines adds little to a search step by step.
+const few_machines = 10
+
+// Moves can miss a group of machines that only pays to spare all at once. If few are chosen, this
+// tries every group. Returns whether that changed which choice is the best.
+fn Search.try_sparing_groups(self, edit found: Findings) -> Bool {
+  claim if @allows_all(old found) { @allows_all(found) }
+
+  chosen = found.best().broken_up
+  if chosen.size <= few_machines { @try_every_set([], chosen, edit found) }
+  found.best().broken_up != chosen
 }
 
 // The groups of donors to try adding or removing: each one, and those that a job is waiting for.

@@ -165,3 +165,21 @@ test "two machines aren't broken up at a loss to make a third look justified" {
   workshop.donors += [complete("D3", 550, [part("valve")]), complete("D4", 550, [part("group")])]
   expect broken_up(workshop) == ["D2"]
 }
+
+test "two machines are spared together, though sparing either alone would gain less" {
+  // With any cam, W2 takes the pump that B needs.
+  repairs = [
+    under_warranty(job("W1", 900, ["pump"])),
+    under_warranty(job("W2", 0, ["cam", "pump"])),
+    job("A", 300, ["cam", "boiler"]),
+    job("B", 700, ["pump", "boiler"]),
+  ]
+
+  donors = [
+    complete("D", 900, [part("boiler"), part("pump"), part("pump")]),
+    complete("C1", 200, [part("cam")]),
+    complete("C2", 0, [part("cam")]),
+  ]
+
+  expect broken_up(shop(repairs, [], donors)) == ["D"]
+}
