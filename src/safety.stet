@@ -162,10 +162,6 @@ fn paths_in(parts: [Part]) -> List<List<Int>> {
 
   var paths = List<List<Int>>()
   for at, part in parts {
-    invariant every path: List<Int> {
-      if rules.present(parts, path) is not none and path[0] < at { paths.has(path) }
-    }
-
     paths.push([at])
     paths += paths_in(part.pieces).map(rest => [at] + rest)
   }

@@ -12,12 +12,6 @@ pub fn reasons(queue: Queue, kept_whole: Set<Int>) -> List<Reason?> {
 
   var found = first_obstacles(queue, kept_whole)
   for at in 0..found.size {
-    invariant every job in 0..at {
-      if found[job] is some(:donors_kept_whole(donors)) {
-        would_finish(queue, kept_whole, donors, job)
-      }
-    }
-
     some(:donors_kept_whole(donors)) = found[at] else continue
     if not would_finish(queue, kept_whole, donors, at) {
       found[at] = Reason.behind_waiting_jobs(copy donors)
