@@ -21,7 +21,7 @@ pub fn choose(workshop: Workshop, queue: Queue, exhaustive_up_to: Int) -> Decisi
     plan_warranty_jobs(workshop, exhaustive_up_to).finished,
   )
 
-  // So `assured` is what would really be finished with no paying jobs.
+  // With no paying jobs, the plan for the warranty jobs really is the one that's chosen.
   claim if queue.jobs.all(job => job.warranty) {
     result.broken_up == plan_warranty_jobs(workshop, exhaustive_up_to).broken_up
   }
@@ -35,7 +35,7 @@ pub fn choose(workshop: Workshop, queue: Queue, exhaustive_up_to: Int) -> Decisi
   alone = plan_warranty_jobs(workshop, exhaustive_up_to)
   search = Search(queue, workshop.donors, alone.finished)
 
-  // With no paying jobs, that plan has to stand. A second search step by step could finish more
+  // With no paying jobs, that plan has to stand. Another search step by step could finish more
   // warranty jobs, and those would then wait as soon as a paying job came in.
   var chosen = search.evaluate(alone.broken_up) else panic("these donors finished the assured jobs")
   if search.unjustified_donor(chosen) is not none {
@@ -83,7 +83,12 @@ spec fn added_worth(
 fn plan_warranty_jobs(workshop: Workshop, exhaustive_up_to: Int) -> Choice {
   queue = Queue.warranty_only(workshop)
   search = Search(queue, workshop.donors, [])
-  search.best_from(search.evaluate([]) else panic("no job is assured yet"), exhaustive_up_to)
+  untouched = search.evaluate([]) else panic("no job is assured yet")
+  first = search.best_from(untouched, exhaustive_up_to)
+  if search.candidates.size <= exhaustive_up_to { return first }
+
+  // Step by step, a second search spares machines in another order, and may find a better choice.
+  search.best_from(first, exhaustive_up_to)
 }
 
 // `finished` says whether each job in the queue is.
@@ -181,9 +186,10 @@ fn Search.try_every_set(self, chosen: [Int], rest: [Int], edit found: Findings) 
 fn Search.climb(self, edit found: Findings) {
   claim if @allows_all(old found) { @allows_all(found) }
 
+  // Starting from every machine finds groups that only pay when they're all broken up.
+  _ = @try_move(@candidates, edit found)
   loop {
-    // Starting from every machine finds groups that only pay when they're all broken up.
-    var has_moved = @try_move(@candidates, edit found)
+    var has_moved = false
     for group in @moves(found.best().broken_up) {
       current = found.best().broken_up
       is_chosen = group.all(donor => current.has(donor))

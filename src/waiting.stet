@@ -7,13 +7,29 @@ import ./queue { Queue }
 pub fn reasons(queue: Queue, kept_whole: Set<Int>) -> List<Reason?> {
   // The owner may strip a machine on the word of a reason.
   claim every at, reason in result {
-    if reason is some(:donors_kept_whole(donors)) { would_finish(queue, kept_whole, donors, at) }
+    if reason is some(:donors_kept_whole(donors)) {
+      finishes_with(queue, kept_whole, donors).get(at) == true
+    }
   }
 
-  var found = first_obstacles(queue, kept_whole)
+  // Many jobs wait for the same donors, so the queue is only served again once for each set.
+  var found = first_obstacles(queue, kept_whole), finished_with = Map<List<Int>, List<Bool>>()
   for at in 0..found.size {
+    invariant every donors, finished in finished_with {
+      finished == finishes_with(queue, kept_whole, donors)
+    }
+
+    invariant every job in 0..at {
+      if found[job] is some(:donors_kept_whole(donors)) {
+        finishes_with(queue, kept_whole, donors).get(job) == true
+      }
+    }
+
     some(:donors_kept_whole(donors)) = found[at] else continue
-    if not would_finish(queue, kept_whole, donors, at) {
+    if not finished_with.get_or_insert_by(
+      donors,
+      () => finishes_with(queue, kept_whole, donors),
+    )[at] {
       found[at] = Reason.behind_waiting_jobs(copy donors)
     }
   }
@@ -21,9 +37,9 @@ pub fn reasons(queue: Queue, kept_whole: Set<Int>) -> List<Reason?> {
   found
 }
 
-// Whether a job is finished if these donors are broken up too, and the whole queue is served again.
-fn would_finish(queue: Queue, kept_whole: Set<Int>, donors: [Int], job: Int) -> Bool {
-  queue.finishes(kept_whole.difference(Set.of(donors)))[job]
+// Whether each job is finished if these donors are broken up too.
+fn finishes_with(queue: Queue, kept_whole: Set<Int>, donors: [Int]) -> List<Bool> {
+  queue.finishes(kept_whole.difference(Set.of(donors)))
 }
 
 // The sets of whole donors that have what some job lacks, whether or not that job would get it.
