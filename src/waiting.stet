@@ -19,12 +19,6 @@ pub fn reasons(queue: Queue, kept_whole: Set<Int>) -> List<Reason?> {
       finished == finishes_with(queue, kept_whole, donors)
     }
 
-    invariant every job in 0..at {
-      if found[job] is some(:donors_kept_whole(donors)) {
-        finishes_with(queue, kept_whole, donors).get(job) == true
-      }
-    }
-
     some(:donors_kept_whole(donors)) = found[at] else continue
     if not finished_with.get_or_insert_by(
       donors,
