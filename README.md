@@ -25,7 +25,7 @@ One JSON file, like [examples/officina.json](examples/officina.json). Amounts ar
 - A choice is ruled out if any of its machines is worth as much as the repairs that it adds, even one that a warranty job needs. Breaking up more machines at a loss doesn't rescue such a choice.
 - If up to 14 complete donors have a wanted part, every combination is tried. With more, the choice is improved step by step, and the sheet says so. Each chosen machine still has to pay for itself, and so does each group of them if at most 10 are chosen, but a better choice may exist.
 
-On generated workshops, 100 repairs and 30 donors took up to about 2 seconds, 300 and 100 up to about 3, and 1,000 and 300 about 35. The search for parts is exact, so a large stock of irregular assemblies that are nearly all wanted could take far longer.
+On generated workshops, 100 repairs and 30 donors took up to about 2 seconds, 300 and 100 up to about 3, and 1,000 and 300 up to about a minute. The search for parts is exact, so a large stock of irregular assemblies that are nearly all wanted could take far longer.
 
 ## As a library
 From a module in src/:
@@ -48,13 +48,28 @@ fn print_destinations(json: Str) {
 `plan.outcomes` has each repair's parts or its reason to wait, and `report.render(shop, plan)` gives the sheet. `make_plan` takes `exhaustive_up_to` to change the 14.
 
 ## What's proved, checked and tested
-**Checked on every call.** Before a plan is returned, it's checked against what was entered, and the program panics if the check fails. It's proved that no plan skips the check, and that a plan passes only if:
-- No part is used twice, or along with an assembly that it's in.
-- Each repair gets a suitable part for every need, or gets nothing.
-- No part is from a customer's machine.
+The numbers are those of the rules in [NOTES.md](NOTES.md). Each proof covers the calls that return. That the planner finishes, and never panics, is only tested.
 
-The short functions that say what's suitable (it's there, works and fits) and whose machine it is, by comparing serials, are only tested.
+**Checked on every call, by a proved check.** Before a plan is returned, it's checked against what was entered, and the program panics if the check fails. It's proved that no plan skips the check, and that a plan passes exactly when it keeps these rules, which [src/rules.stet](src/rules.stet) states apart from the check's code:
+- No part is used twice, or along with an assembly that it's in (1).
+- Each part is there, works along with all its pieces, and is listed for the need's kind and the machine's model and year (2).
+- No part is from a donor that's marked as a customer's, or has a repair's serial (3). Serials are proved to be compared by their letters and the digits 0 to 9. Ignoring case is left to Stet's Unicode library, and only tested here.
+- Each repair gets a part for every need, or gets nothing (4).
+- No part is from a complete machine while a spare or an opened donor has a free one that fits (7).
 
-**Proved.** The serving order has every repair in it, with the warranty jobs ahead of all the others. That parts are then handed out in this order is only tested.
+A plan that finished nothing would pass. That jobs do get finished is only tested.
 
-**Only tested.** Against a brute-force model on small random workshops: which jobs are finished, that no warranty job waits because of a paying one, that break-ups are justified and the best choice, and that spares and opened donors come first. By examples: reading the file, the reasons for waiting, and the printed sheet.
+**Proved, relying on the planner's own account of which jobs a set of donors would finish.** That account, and each job's worth, are only tested.
+- The chosen machines finish every job that the plan for the warranty jobs alone does, and with no paying jobs that plan is the one chosen (5). Setting the warranty jobs apart for it is only tested.
+- Each chosen machine is worth less than the finished repairs that would wait without it (6).
+- If a job's reason is that it would take breaking up certain donors, then breaking those up too would finish it. Putting each reason with the right repair is only tested.
+
+The first two hold for both ways of searching. They rest on two checks on every call: that the search starts from a choice that keeps them, and that the parts are then handed out as chosen.
+
+**Proved outright.** The serving order has each repair once, with the warranty jobs ahead of all the others. `plan.transfers()` lists just the plan's parts, each with its repair and need.
+
+**Only tested,** against a slow model on 2,860 drawn workshops: which jobs are finished, rules 5, 6 and 7 for the whole plan, and every reason for waiting. Each printed sheet is read back and compared with its plan. Of those workshops:
+- 2,800 have up to 12 repairs, 9 donors and three models. On these it's also tested that no allowed choice gains more than the one found by trying every combination, and that no group of machines is broken up at a loss unless a warranty job needs it.
+- 60 have 24 repairs, 28 donors and three models, but no assemblies.
+
+Reading the file and the exit codes are tested by examples, and one script runs 300 repairs with 100 donors.
