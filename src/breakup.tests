@@ -1,5 +1,5 @@
-import ./samples { complete, job, opened, part, promised, shop, under_warranty }
-import ./workshop { Amount, Repair }
+import ./samples { complete, entry, job, opened, part, promised, shop, under_warranty }
+import ./workshop { Amount, Name, Repair }
 
 // Both ways of searching have to agree on these small cases.
 fn broken_up(workshop: Workshop) -> List<Text> {
@@ -182,4 +182,25 @@ test "two machines are spared together, though sparing either alone would gain l
   ]
 
   expect broken_up(shop(repairs, [], donors)) == ["D"]
+}
+
+test "five machines aren't broken up at a loss because ten others are broken up too" {
+  // Each two of the five finish a €100 job. So each adds €400, but together they only add €1,000.
+  kinds: List<Name> = ["boiler", "group", "cam", "valve", "lever"]
+  var workshop = shop(
+    List.filled_by(10, at => job("R{at}", 500, ["pump"])),
+    [],
+    List.filled_by(10, at => complete("D{at}", 100, [part("pump")])),
+  )
+
+  workshop.catalog.push(entry("lever", "lever"))
+  for at, kind in kinds {
+    workshop.donors.push(complete(kind, 250, List.filled(4, part(kind))))
+    for other in kinds[..at] {
+      workshop.repairs.push(job("{kind} {other}", 100, [kind, other]))
+    }
+  }
+
+  decision = choose(workshop, Queue(workshop), 14)
+  expect decision.broken_up.sorted() == List.filled_by(10, at => at)
 }
