@@ -23,7 +23,8 @@ One JSON file, like [examples/officina.json](examples/officina.json). Amounts ar
 - Parts come from the spares first, then opened donors, then complete ones.
 - Complete machines are chosen for the greatest gain: what the finished jobs are worth, less those machines' resale value. On a tie, they stay whole. That's done for the warranty jobs alone first, and the final choice has to finish at least those warranty jobs. It may finish more.
 - A choice is ruled out if any of its machines is worth as much as the repairs that it adds, even one that a warranty job needs. Breaking up more machines at a loss doesn't rescue such a choice.
-- If up to 14 complete donors have a wanted part, every combination is tried. With more, the choice is improved step by step, and the sheet says so. Each chosen machine still has to pay for itself, and so does each group of them if at most 10 are chosen, but a better choice may exist.
+- If up to 14 complete donors have a wanted part, every combination is tried. With more, the choice is improved step by step, and the sheet says so. Each chosen machine still has to pay for itself, but a better choice may exist.
+- Machines can each be justified and still lose money together, so every group of the chosen ones has to pay too, unless a warranty job needs it. Where more than 14 chosen machines are linked by jobs or parts, only the 16,000 or so most promising groups are tried.
 
 On generated workshops, 100 repairs and 30 donors took up to about 2 seconds, 300 and 100 up to about 3, and 1,000 and 300 up to about a minute. The search for parts is exact, so a large stock of irregular assemblies that are nearly all wanted could take far longer.
 

@@ -204,17 +204,47 @@ fn Search.climb(self, edit found: Findings) {
   }
 }
 
-// Trying the 1,024 subsets of this many machines adds little to a search step by step.
-const few_machines = 10
+// Every group can be tried among this many machines. Among more, about as many groups are.
+const few_machines = 14
+const most_groups = 1 << few_machines
 
-// Moves can miss a group of machines that only pays to spare all at once. If few are chosen, this
-// tries every group. Returns whether that changed which choice is the best.
+// Moves can miss a group of machines that only pays to spare all at once. Returns whether looking
+// for one changed which choice is the best.
 fn Search.try_sparing_groups(self, edit found: Findings) -> Bool {
   claim if @allows_all(old found) { @allows_all(found) }
 
   chosen = found.best().broken_up
-  if chosen.size <= few_machines { @try_every_set([], chosen, edit found) }
-  found.best().broken_up != chosen
+  for cluster in @queue.clusters(chosen) {
+    others = chosen.filter(donor => not cluster.has(donor))
+    if cluster.size <= few_machines {
+      @try_every_set(others, cluster, edit found)
+    } else {
+      @try_promising_sets(others, cluster, edit found)
+    }
+
+    if found.best().broken_up != chosen { return true }
+  }
+
+  false
+}
+
+// Tries `chosen` with ever smaller subsets of `rest`. Of each size, it goes on from those that gain
+// the most, even if that's less than before: a beam search.
+fn Search.try_promising_sets(self, chosen: [Int], rest: [Int], edit found: Findings) {
+  claim if @allows_all(old found) { @allows_all(found) }
+
+  width = most_groups.ceil_div(rest.size * rest.size / 2)
+  var promising: List<List<Int>> = [copy rest]
+  while not promising.is_empty() {
+    var gains = List<(List<Int>, Euros)>()
+    for fewer in Set.of(promising.flat_map(set => set.map(donor => without(set, donor)))) {
+      choice = @evaluate(fewer + chosen) else continue
+      gains.push((fewer, choice.gain))
+      _ = @offer(choice, edit found)
+    }
+
+    promising = gains.sorted_by(((_, gain)) => -gain).first_items(width).map(((set, _)) => set)
+  }
 }
 
 // The groups of donors to try adding or removing: each one, and those that a job is waiting for.

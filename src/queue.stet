@@ -1,4 +1,5 @@
 // The order in which repairs get parts, and which of them a given set of donors can finish.
+import graph { UnionFind }
 import ./allocation { Allocation, Demands }
 import ./stock { Stock }
 import ./workshop { Euros, Repair, Workshop }
@@ -76,6 +77,31 @@ pub fn Queue.finishes(self, kept_whole: Set<Int>) -> List<Bool> {
 pub fn Queue.is_possible(self, needs: [Int]) -> Bool {
   var allocation = Allocation(@stock, @demands, Set())
   allocation.add(needs)
+}
+
+// Splits these donors into clusters that no job or part links. So keeping some of one cluster whole
+// makes no difference to what's gained by keeping some of another.
+pub fn Queue.clusters(self, donors: [Int]) -> List<List<Int>> {
+  // The items are numbered first, then the demands, and then the donors.
+  first_demand = @stock.items.size
+  first_donor = first_demand + @demands.fitting.size
+  var links = UnionFind()
+  for at, item in @stock.items {
+    if item.assembly is some(outer) { _ = links.union(at, outer) }
+    if item.location.donor is some(donor) and donors.has(donor) {
+      _ = links.union(at, first_donor + donor)
+    }
+  }
+
+  for job in @jobs {
+    if not @is_possible(job.needs) { continue }
+    for demand in job.needs {
+      _ = links.union(first_demand + demand, first_demand + job.needs[0])
+      for item in @demands.fitting[demand] { _ = links.union(first_demand + demand, item) }
+    }
+  }
+
+  donors.group_by(donor => links.find(first_donor + donor)).values()
 }
 
 // Finishes the same jobs as `finishes`. Returns the items for each job in the order of its needs,

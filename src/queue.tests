@@ -1,4 +1,5 @@
-import ./samples { job, opened, part, promised, shop, under_warranty }
+import ./samples { complete, job, opened, part, promised, shop, under_warranty }
+import ./workshop { Name }
 
 // Each job in the order served, with the place of each part that it gets.
 fn served(workshop: Workshop) -> List<Text> {
@@ -52,4 +53,19 @@ test "a spare that making room has freed is used before a donor's part" {
   spares = [part("group", [part("cam"), part("valve")])]
   expect served(shop(repairs, spares, [opened("O", [part("group"), part("valve")])]))
     == ["A: O", "B: spare [0, 1]", "C: spare [0, 0]"]
+}
+
+test "donors are in one cluster if a job, a kind of part or a spare assembly links them" {
+  kinds: List<Name> = ["pump", "pump", "boiler", "group", "cam"]
+  donors = List.filled_by(5, at => complete("D{at}", 1, [part(kinds[at])]))
+  separate = List.filled_by(5, at => job("R{at}", 9, [kinds[at]]))
+  all = [0, 1, 2, 3, 4]
+  expect Queue(shop(separate, [], donors)).clusters(all) == [[0, 1], [2], [3], [4]]
+  expect Queue(shop(separate, [part("group", [part("cam")])], donors)).clusters(all)
+    == [[0, 1], [2], [3, 4]]
+  expect Queue(shop(separate + [job("both", 9, ["boiler", "pump"])], [], donors)).clusters(all)
+    == [[0, 1, 2], [3], [4]]
+  expect Queue(shop(separate + [job("never", 9, ["boiler", "pump", "valve"])], [], donors))
+      .clusters(all)
+    == [[0, 1], [2], [3], [4]]
 }
