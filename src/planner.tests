@@ -2,7 +2,7 @@
 import ./drawn { random_workshop, searchable_count, workshop_count }
 import ./model { finished, gain, is_justified, subsets }
 import ./plan { Reason }
-import ./samples { complete, job, part, shop }
+import ./samples { complete, job, part, shop, under_warranty }
 import ./stock { Location }
 
 fn complete_donors(workshop: Workshop) -> List<Int> {
@@ -195,4 +195,21 @@ test "parts that stray from the decision are noticed" {
   kept_whole = Set.of([1])
   expect follows(queue, kept_whole, [[0]])
   expect not follows(queue, kept_whole, [[1]]) and not follows(queue, kept_whole, [none])
+}
+
+test "a €400 machine that would finish a €70,000 job isn't called unjustified" {
+  // It stays whole because D2 would then add only W1, and break rule 6.
+  repairs = [
+    under_warranty(job("W1", 500, ["pump"])),
+    under_warranty(job("W2", 300, ["cam"])),
+    job("A", 70_000, ["cam"]),
+  ]
+
+  donors = [
+    complete("D1", 400, [part("cam"), part("cam")]),
+    complete("D2", 700, [part("pump"), part("cam")]),
+  ]
+
+  :waiting(reason) = make_plan(shop(repairs, [], donors)).outcomes[2] else panic("A waits")
+  expect reason != :donors_kept_whole([0])
 }
