@@ -159,6 +159,16 @@ test "every reason for waiting is true" {
   }
 }
 
+test "donors are only called unjustified if breaking them up too would gain nothing" {
+  workshop = random_workshop(each(0..workshop_count))
+  plan = make_plan(workshop, exhaustive_up_to: each(0, 14))
+  chosen = broken_up(workshop, plan)
+  for outcome in plan.outcomes {
+    :waiting(:donors_kept_whole(donors)) = outcome else continue
+    expect gain(workshop, chosen + donors) <= gain(workshop, chosen)
+  }
+}
+
 test "the random workshops often break up machines, and often leave jobs waiting for each reason" {
   var several = 0, outcomes = List<Outcome>()
   for seed in 0..workshop_count {
