@@ -3,7 +3,7 @@
 ## Open questions about the spec
 - **Does a warranty job justify breaking up any machine, however valuable?** Here it doesn't, because stripping can't be undone. It gets parts first, but counts toward a break-up only for its price and its promise, like any other job. To force one, give the promise a high enough worth.
 - **May a complete machine be broken up for a paying job, if a warranty job is waiting for the same part?** Here the part would go to the warranty job. So if that job alone doesn't justify the machine, both wait.
-- **Should a paying job wait so that a warranty job's machine stays justified?** Say that two warranty jobs justify a €700 machine together. Breaking up a second one for a paying job would cover one of them too, and leave the first adding only €500. Here rule 6 wins, so the second stays whole and the paying job waits, however much it pays. To get past that, raise the worth of the promise on the job that needs the first machine.
+- **Should a paying job wait so that a warranty job's machine stays justified?** Say that two warranty jobs justify a €700 machine together. Breaking up a second one for a paying job would cover one of them too, and leave the first adding only €500. Here rule 6 wins, so the second stays whole and the paying job waits, however much it pays. Its line on the sheet says that the machine would pay, but is ruled out. To get past that, raise the worth of the promise on the job that needs the first machine.
 - **Does an opened donor lose value when more is taken from it?** Here it doesn't. Its resale value only decides which opened donor is used first.
 - **What is a promise worth?** The spec gives no scale, so the owner puts an amount on each one. Its date only breaks ties.
 
@@ -26,6 +26,6 @@
 - A machine that a warranty job justifies is broken up even if finishing that job takes a spare from a paying job that's worth more.
 - Two repairs on the same machine are separate jobs. A repair that needs no parts counts as finished, and one that needs a kind that isn't in the catalog waits.
 - A workshop is refused if it has an unknown field, a negative amount, amounts too large to add up, a part that isn't in the catalog, a complete donor with a missing part, or the same part number, repair id or donor serial twice.
-- A waiting job's reason names one set of complete donors that has what it lacks, which may not be the cheapest. It says whether breaking those up would finish this job, or would supply one that waits ahead of it instead.
+- A waiting job's reason names one set of complete donors that has what it lacks, which may not be the cheapest. It says whether breaking those up would finish this job but gain nothing, would finish it at a gain but is ruled out by rule 5 or 6, or would supply a job that waits ahead of it instead.
 - On the sheet, `#2` is the second part in the list where it was entered, and `>` goes down into an assembly.
 - Nothing is saved. After stripping, the owner marks the donor `opened` and its parts `missing`.

@@ -63,7 +63,7 @@ A plan that finished nothing would pass. That jobs do get finished is only teste
 **Proved, relying on the planner's own account of which jobs a set of donors would finish.** That account, and each job's worth, are only tested.
 - The chosen machines finish every job that the plan for the warranty jobs alone does, and with no paying jobs that plan is the one chosen (5). Setting the warranty jobs apart for it is only tested.
 - Each chosen machine is worth less than the finished repairs that would wait without it (6).
-- If a job's reason is that it would take breaking up certain donors, then breaking those up too would finish it. Putting each reason with the right repair is only tested.
+- If a job's reason is that certain donors aren't justified or are ruled out, then breaking those up too would finish it. Which of the two it says, and putting each reason with the right repair, are only tested.
 
 The first two hold for both ways of searching. They rest on two checks on every call: that the search starts from a choice that keeps them, and that the parts are then handed out as chosen.
 

@@ -14,7 +14,8 @@ pub type Outcome =
 pub type Reason =
   | no_part(List<Int>)              // There wouldn't be enough even if it had everything to itself.
   | parts_spoken_for(List<Int>)     // What there is goes to jobs ahead of it.
-  | donors_kept_whole(List<Int>)    // Breaking up these donors would supply it.
+  | donors_kept_whole(List<Int>)    // Breaking up these donors would supply it, but gain nothing.
+  | donors_ruled_out(List<Int>)     // That would supply it at a gain, but rule 5 or 6 forbids it.
   | behind_waiting_jobs(List<Int>)  // These have its parts, but a job ahead would come first.
 
 // One part's move, to meet the repair's need at position `need`.

@@ -26,7 +26,7 @@ fn propose(workshop: Workshop, exhaustive_up_to: Int) -> Plan {
   decision = breakup.choose(workshop, queue, exhaustive_up_to)
   parts = queue.serve(decision.kept_whole)
   if not follows(queue, decision.kept_whole, parts) { panic("the parts don't follow the decision") }
-  reasons = waiting.reasons(queue, decision.kept_whole)
+  reasons = waiting.reasons(queue, workshop.donors, decision.kept_whole)
 
   in_entry_order = List.filled_by(queue.jobs.size, at => at).sorted_by(at => queue.jobs[at].repair)
   outcomes = in_entry_order.map(at => match (parts[at], reasons[at]) {

@@ -134,7 +134,7 @@ fn expect_true_reason(workshop: Workshop, plan: Plan, earlier: [Int], repair: In
   match reason {
     :no_part(needs) => expect needs == unmet(workshop, [], repair)
     :parts_spoken_for(needs) => expect needs == unmet(workshop, ahead, repair) and needs.size > 0
-    :donors_kept_whole(donors) | :behind_waiting_jobs(donors) => {
+    :donors_kept_whole(donors) | :donors_ruled_out(donors) | :behind_waiting_jobs(donors) => {
       // They have what it lacks, and it needs every one of them.
       needs = (ahead + [repair]).flat_map(at => model.needs_of(workshop, at))
       for named in subsets(donors) {
@@ -143,7 +143,7 @@ fn expect_true_reason(workshop: Workshop, plan: Plan, earlier: [Int], repair: In
       }
 
       done = finished(workshop, chosen + donors)
-      expect done.has(repair) == (reason is :donors_kept_whole(_))
+      expect done.has(repair) == (reason is not :behind_waiting_jobs(_))
       expect done.has(repair) or earlier.any(at => done.has(at) and not ahead.has(at))
     }
   }
@@ -169,6 +169,21 @@ test "donors are only called unjustified if breaking them up too would gain noth
   }
 }
 
+test "donors are only said to be ruled out if they'd pay, and the rules really forbid it" {
+  workshop = random_workshop(each(0..searchable_count))
+  exhaustive_up_to = each(0, 14)
+  plan = make_plan(workshop, exhaustive_up_to)
+  chosen = broken_up(workshop, plan)
+  for outcome in plan.outcomes {
+    :waiting(:donors_ruled_out(donors)) = outcome else continue
+    (more, owed) = (chosen + donors, assured(workshop, exhaustive_up_to))
+    expect gain(workshop, more) > gain(workshop, chosen)
+    expect not finishes_all(workshop, more, owed)
+      or not is_justified(workshop, more)
+      or is_wasteful(workshop, more, owed)
+  }
+}
+
 test "the random workshops often break up machines, and often leave jobs waiting for each reason" {
   var several = 0, outcomes = List<Outcome>()
   for seed in 0..workshop_count {
@@ -182,6 +197,7 @@ test "the random workshops often break up machines, and often leave jobs waiting
   expect outcomes.count(outcome => outcome is :waiting(:no_part(_))) > 100
   expect outcomes.count(outcome => outcome is :waiting(:parts_spoken_for(_))) > 100
   expect outcomes.count(outcome => outcome is :waiting(:donors_kept_whole(_))) > 100
+  expect outcomes.count(outcome => outcome is :waiting(:donors_ruled_out(_))) > 10
   expect outcomes.count(outcome => outcome is :waiting(:behind_waiting_jobs(_))) > 100
 }
 
@@ -221,5 +237,5 @@ test "a €400 machine that would finish a €70,000 job isn't called unjustifie
   ]
 
   :waiting(reason) = make_plan(shop(repairs, [], donors)).outcomes[2] else panic("A waits")
-  expect reason != :donors_kept_whole([0])
+  expect reason == :donors_ruled_out([0])
 }

@@ -73,6 +73,16 @@ pub fn Queue.finishes(self, kept_whole: Set<Int>) -> List<Bool> {
   @jobs.map(job => allocation.add(job.needs))
 }
 
+// What the jobs that are finished are worth together.
+pub fn Queue.worth_of(self, finished: [Bool]) -> Euros {
+  var total: Euros = 0
+  for at, job in @jobs {
+    if finished[at] { total += job.worth }
+  }
+
+  total
+}
+
 // Whether a job could be finished if it had every spare and every donor to itself.
 pub fn Queue.is_possible(self, needs: [Int]) -> Bool {
   var allocation = Allocation(@stock, @demands, Set())

@@ -81,6 +81,8 @@ fn explanation(workshop: Workshop, repair: Repair, reason: Reason) -> Text {
     :parts_spoken_for(needs) => "jobs ahead of it get what there is for: {kinds(repair, needs)}"
     :donors_kept_whole(donors) =>
       "it would take breaking up {names(workshop, donors)}, which isn't justified"
+    :donors_ruled_out(donors) => "breaking up {names(workshop, donors)} would pay, but is ruled out"
+      + " to protect a warranty job or another complete machine"
     :behind_waiting_jobs(donors) =>
       "breaking up {names(workshop, donors)} would supply a job that waits ahead of it instead"
   }

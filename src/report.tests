@@ -75,7 +75,7 @@ fn expected_title(repair: Repair) -> Text {
 fn expected_reason(workshop: Workshop, repair: Repair, reason: Reason) -> Text {
   listed = match reason {
     :no_part(needs) | :parts_spoken_for(needs) => needs.map(at => "{repair.needs[at]}").join(", ")
-    :donors_kept_whole(donors) | :behind_waiting_jobs(donors) => {
+    :donors_kept_whole(donors) | :donors_ruled_out(donors) | :behind_waiting_jobs(donors) => {
       donors
         .map(at => workshop.donors[at])
         .map(donor => "{donor.serial} (€{donor.resale})")
@@ -87,6 +87,9 @@ fn expected_reason(workshop: Workshop, repair: Repair, reason: Reason) -> Text {
     :no_part(_) => "  not enough usable parts for: {listed}"
     :parts_spoken_for(_) => "  jobs ahead of it get what there is for: {listed}"
     :donors_kept_whole(_) => "  it would take breaking up {listed}, which isn't justified"
+    :donors_ruled_out(_) =>
+      "  breaking up {listed} would pay, but is ruled out to protect a warranty"
+        + " job or another complete machine"
     :behind_waiting_jobs(_) =>
       "  breaking up {listed} would supply a job that waits ahead of it instead"
   }

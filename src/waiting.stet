@@ -2,29 +2,40 @@
 import ./allocation { Allocation }
 import ./plan { Reason }
 import ./queue { Queue }
+import ./workshop { Donor }
 
 // Returns a reason for each job, or none for one that's finished.
-pub fn reasons(queue: Queue, kept_whole: Set<Int>) -> List<Reason?> {
-  // The owner may strip a machine on the word of a reason.
+pub fn reasons(queue: Queue, donors: [Donor], kept_whole: Set<Int>) -> List<Reason?> {
+  // The owner may strip a machine, or turn a customer away, on the word of a reason.
+  claim result.size == queue.jobs.size
   claim every at, reason in result {
-    if reason is some(:donors_kept_whole(donors)) {
-      finishes_with(queue, kept_whole, donors).get(at) == true
+    if reason is some(:donors_kept_whole(named) | :donors_ruled_out(named)) {
+      finishes_with(queue, kept_whole, named).get(at) == true
     }
   }
 
   // Many jobs wait for the same donors, so the queue is only served again once for each set.
   var found = first_obstacles(queue, kept_whole), finished_with = Map<List<Int>, List<Bool>>()
+  earned = queue.worth_of(queue.finishes(kept_whole))
   for at in 0..found.size {
-    invariant every donors, finished in finished_with {
-      finished == finishes_with(queue, kept_whole, donors)
+    invariant every named, finished in finished_with {
+      finished == finishes_with(queue, kept_whole, named)
     }
 
-    some(:donors_kept_whole(donors)) = found[at] else continue
-    if not finished_with.get_or_insert_by(
-      donors,
-      () => finishes_with(queue, kept_whole, donors),
-    )[at] {
-      found[at] = Reason.behind_waiting_jobs(copy donors)
+    invariant every job, reason in found {
+      if job < at and reason is some(:donors_kept_whole(named) | :donors_ruled_out(named)) {
+        finishes_with(queue, kept_whole, named).get(job) == true
+      }
+    }
+
+    invariant every job in at..found.size { found[job] is not some(:donors_ruled_out(_)) }
+
+    some(:donors_kept_whole(named)) = found[at] else continue
+    finished = finished_with.get_or_insert_by(named, () => finishes_with(queue, kept_whole, named))
+    if not finished[at] {
+      found[at] = Reason.behind_waiting_jobs(copy named)
+    } else if queue.worth_of(finished) - earned > named.sum(donor => donors[donor].resale) {
+      found[at] = Reason.donors_ruled_out(copy named)
     }
   }
 
@@ -45,6 +56,9 @@ pub fn wanted_donors(queue: Queue, kept_whole: Set<Int>) -> List<List<Int>> {
 
 // Each job's reason, supposing that the jobs that wait ahead of it would go on waiting.
 fn first_obstacles(queue: Queue, kept_whole: Set<Int>) -> List<Reason?> {
+  claim result.size == queue.jobs.size
+  claim every reason in result { reason is not some(:donors_ruled_out(_)) }
+
   var served = Allocation(queue.stock, queue.demands, kept_whole)
   var untouched = Allocation(queue.stock, queue.demands, Set())
   queue.jobs.map(job => {

@@ -3,7 +3,7 @@ import ./workshop { Workshop }
 
 fn with_donors_whole(workshop: Workshop) -> List<Reason?> {
   kept_whole = Set.of(List.filled_by(workshop.donors.size, at => at))
-  reasons(Queue(workshop), kept_whole)
+  reasons(Queue(workshop), workshop.donors, kept_whole)
 }
 
 test "a part that's nowhere is told apart from one that went to a job ahead" {
@@ -34,5 +34,14 @@ test "a job isn't told that a machine would supply it, if a job ahead would get 
   expect with_donors_whole(shop(repairs, [], [complete("D", 100, [part("pump")])]))
     == [Reason.donors_kept_whole([0]), Reason.behind_waiting_jobs([0])]
   expect with_donors_whole(shop(repairs, [], [complete("D", 100, [part("pump"), part("pump")])]))
+    == [Reason.donors_ruled_out([0]), Reason.donors_ruled_out([0])]
+}
+
+test "a machine is only called unjustified if it's worth as much as it would add" {
+  repairs = [under_warranty(job("W", 0, ["pump"])), job("rich", 5000, ["pump"])]
+  pumps = [part("pump"), part("pump")]
+  expect with_donors_whole(shop(repairs, [], [complete("D", 5000, pumps)]))
     == [Reason.donors_kept_whole([0]), Reason.donors_kept_whole([0])]
+  expect with_donors_whole(shop(repairs, [], [complete("D", 4999.99, pumps)]))
+    == [Reason.donors_ruled_out([0]), Reason.donors_ruled_out([0])]
 }
