@@ -69,3 +69,8 @@ test "donors are in one cluster if a job, a kind of part or a spare assembly lin
       .clusters(all)
     == [[0, 1], [2], [3], [4]]
 }
+
+test "a second assembly isn't spoiled for a piece that the first one has" {
+  spares = [part("boiler", [part("valve")]), part("group", [part("cam"), part("valve")])]
+  expect served(shop([job("R", 10, ["cam", "valve"])], spares)) == ["R: spare [1, 0], spare [1, 1]"]
+}
