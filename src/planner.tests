@@ -115,6 +115,30 @@ test "no part is taken while a spare or an opened donor that comes first has one
   }
 }
 
+// How many of the usable parts lose a piece when the parts at these places are taken.
+fn spoiled_count(usable: [model.Usable], taken: [List<Int>]) -> Int {
+  usable.count(whole => {
+    taken.any(piece => piece.size > whole.place.size and model.overlap(piece, whole.place))
+  })
+}
+
+test "no assembly is spoiled while a source that's as good has a free part that would spare it" {
+  workshop = random_workshop(each(0..workshop_count))
+  plan = make_plan(workshop, exhaustive_up_to: each(0, 14))
+  usable = model.usable_parts(workshop, broken_up(workshop, plan))
+  spoiled = spoiled_count(usable, plan.parts().map(place))
+  for transfer in plan.transfers() {
+    others = plan.parts().filter(other => other != transfer.from).map(place)
+    for instead in usable {
+      if tier(workshop, instead.place[0]) > tier(workshop, place(transfer.from)[0]) { continue }
+      if others.any(other => model.overlap(other, instead.place)) { continue }
+      if model.meets(workshop, instead, workshop.repairs[transfer.repair], transfer.need) {
+        expect spoiled_count(usable, others + [copy instead.place]) >= spoiled
+      }
+    }
+  }
+}
+
 // The needs of a repair that can't be met, along with those of the jobs `ahead` and its own
 // earlier ones, if every machine is broken up.
 fn unmet(workshop: Workshop, ahead: [Int], repair: Int) -> List<Int> {
