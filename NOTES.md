@@ -21,7 +21,7 @@
 - Serials are compared by their letters and digits, ignoring case. Models, kinds, part numbers and repair ids have to match exactly.
 - An assembly with a broken or missing piece can't be used whole, but its good pieces can. A broken assembly's pieces can be used too, and a missing one's can't.
 - Each need takes a part of its own. A repair that needs a group head and a cam doesn't get the cam from inside that group head.
-- Among spares, among opened donors and among complete ones, a part that would spoil a good assembly is used last, and a cheaper donor is used before a dearer one.
+- Among spares, among opened donors and among complete ones, a part that would spoil a good assembly is used last, and a cheaper donor is used before a dearer one. A piece of an assembly that's being taken apart anyway spoils nothing. This is judged one part at a time, so moving several at once might spare another assembly.
 - A job isn't passed over to finish two lesser ones, even if they're worth more together.
 - A machine that a warranty job justifies is broken up even if finishing that job takes a spare from a paying job that's worth more.
 - Two repairs on the same machine are separate jobs. A repair that needs no parts counts as finished, and one that needs a kind that isn't in the catalog waits.

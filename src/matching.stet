@@ -58,8 +58,9 @@ pub fn Matching.keep_whole(edit self, donors: Set<Int>) {
   @is_withheld = @stock.items.map(item => item.location.donor is some(donor) and donors.has(donor))
 }
 
-// Making room can leave a need with a worse item than it has to have. This trades held items for
-// free ones of a lower rank, directly or through other needs, until no such trade is left.
+// A need can be left with a worse item than it has to have, after making room or once another need
+// has spoiled an assembly. This trades held items for free ones of a lower rank, directly or
+// through other needs, until no such trade is left. Each trade lowers the total rank, so it ends.
 pub fn Matching.prefer_better_items(edit self) {
   loop {
     var has_traded = false
@@ -74,8 +75,10 @@ pub fn Matching.prefer_better_items(edit self) {
 fn Matching.trade_up(edit self, item: Int, demand: Int) -> Bool {
   @commit()
   @hand_over(item, none)
+  spoiled = @spoiled_assemblies()
+  rank = @stock.rank(item, spoiled)
   bans = List.filled_by(@holders.size, other => {
-    @holders[other] is none and (@stock.ranks[other] >= @stock.ranks[item] or @overlaps(other))
+    @holders[other] is none and (@stock.rank(other, spoiled) >= rank or @overlaps(other))
   })
 
   // A path takes just one new item, so it can't bring in two that overlap each other.
@@ -84,6 +87,18 @@ fn Matching.trade_up(edit self, item: Int, demand: Int) -> Bool {
   @is_banned = usual_bans
   if not has_traded { @undo_to(0) }
   has_traded
+}
+
+// The assemblies that have a held item inside, at any depth.
+fn Matching.spoiled_assemblies(self) -> Set<Int> {
+  var spoiled = Set<Int>()
+  for item, holder in @holders {
+    if holder is none { continue }
+    var inner = item
+    while @stock.items[inner].assembly is some(outer) and spoiled.add(outer) { inner = outer }
+  }
+
+  spoiled
 }
 
 // Places these demands as if items couldn't overlap, and then resolves any overlap by trying its

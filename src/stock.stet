@@ -5,10 +5,14 @@ import ./workshop { CatalogEntry, Donor, Euros, Part, Repair, Workshop, serial_k
 // is a position in that list of parts, followed by one for each step down into an assembly.
 pub data Location { donor: Int?, path: List<Int> }
 
+// `tier` is 0 for the spares, 1 for an opened donor and 2 for a complete one.
+pub data Source { tier: Int, resale: Euros }
+
 // A part that works, along with all of its pieces. Those come right after it in the stock, up to
 // but not including `end`.
 pub data Item {
   location: Location,
+  source: Source,
   entry: Int,      // Its position in the catalog.
   assembly: Int?,  // The item that it's a piece of, unless that assembly can't be used whole.
   end: Int,
@@ -17,7 +21,6 @@ pub data Item {
 pub type Stock {
   pub readonly items: List<Item>,
   pub readonly by_entry: List<List<Int>>,  // The items of each catalog entry.
-  pub readonly ranks: List<Int>,           // Of two items that fit, the lower rank is used first.
 }
 
 // The workshop has to be valid.
@@ -25,22 +28,31 @@ pub fn Stock.new(workshop: Workshop) -> Stock {
   var entries = Map<Text, Int>()
   for at, entry in workshop.catalog { entries[entry.number] = at }
 
-  var stock = Stock { items: [], by_entry: List.filled(entries.size, List<Int>()), ranks: [] }
-  stock.add(workshop.spares, Location { donor: none, path: [] }, none, entries)
+  var stock = Stock { items: [], by_entry: List.filled(entries.size, List<Int>()) }
+  stock.add(
+    workshop.spares,
+    Location { donor: none, path: [] },
+    Source { tier: 0, resale: 0 },
+    none,
+    entries,
+  )
   for at, donor in workshop.donors {
     if belongs_to_customer(donor, workshop.repairs) { continue }
-    stock.add(donor.parts, Location { donor: at, path: [] }, none, entries)
+    source = Source { tier: if donor.condition is :opened { 1 } else { 2 }, resale: donor.resale }
+    stock.add(donor.parts, Location { donor: at, path: [] }, source, none, entries)
   }
 
-  order = List
-    .filled_by(stock.items.size, at => at)
-    .sorted_by(at => preference(stock.items[at], workshop.donors))
-  stock.ranks = List.filled(order.size, 0)
-  for rank, at in order { stock.ranks[at] = rank }
   stock
 }
 
-fn Stock.add(edit self, parts: [Part], inside: Location, assembly: Int?, entries: Map<Text, Int>) {
+fn Stock.add(
+  edit self,
+  parts: [Part],
+  inside: Location,
+  source: Source,
+  assembly: Int?,
+  entries: Map<Text, Int>,
+) {
   // Sorting makes two equal assemblies look the same, whatever order their pieces were entered in.
   for at in List.filled_by(parts.size, at => at).sorted_by(at => parts[at].number[..]) {
     part = parts[at]
@@ -48,12 +60,12 @@ fn Stock.add(edit self, parts: [Part], inside: Location, assembly: Int?, entries
     if is_sound(part) {
       entry = entries.get(part.number) else panic("a valid workshop's parts are in its catalog")
       item = @items.size
-      @items.push(Item { location, entry, assembly, end: item })
+      @items.push(Item { location, source, entry, assembly, end: item })
       @by_entry[entry].push(item)
-      @add(part.pieces, location, item, entries)
+      @add(part.pieces, location, source, item, entries)
       @items[item].end = @items.size
     } else if part.condition is not :missing {
-      @add(part.pieces, location, none, entries)
+      @add(part.pieces, location, source, none, entries)
     }
   }
 }
@@ -63,7 +75,6 @@ fn Stock.add(edit self, parts: [Part], inside: Location, assembly: Int?, entries
 pub fn Stock.add_stand_in(edit self, item: Int) -> Int {
   stand_in = @items.size
   @items.push(Item { ..@items[item], assembly: none, end: stand_in + 1 })
-  @ranks.push(stand_in)
   stand_in
 }
 
@@ -74,7 +85,21 @@ pub fn Stock.fitting(self, catalog: [CatalogEntry], kind: Str, repair: Repair) -
     if entry.kind == kind and fits(entry, repair) { found.extend(@by_entry[at]) }
   }
 
-  found.sorted_by(item => @ranks[item])
+  none_spoiled = Set<Int>()
+  found.sorted_by(item => @rank(item, none_spoiled))
+}
+
+// Of two items that fit, the lower rank is used first. Spares come first, then opened donors, then
+// complete ones. Within each, it's the item that spoils the fewest assemblies, apart from those
+// that are `spoiled` anyway, and then the cheaper donor.
+pub fn Stock.rank(self, item: Int, spoiled: Set<Int>) -> (Int, Int, Euros, Int) {
+  var spoils = 0, inner = item
+  while @items[inner].assembly is some(outer) and not spoiled.has(outer) {
+    spoils += 1
+    inner = outer
+  }
+
+  (@items[item].source.tier, spoils, @items[item].source.resale, item)
 }
 
 fn fits(entry: CatalogEntry, repair: Repair) -> Bool {
@@ -87,17 +112,4 @@ fn is_sound(part: Part) -> Bool { part.condition is :good and part.pieces.all(is
 pub fn belongs_to_customer(donor: Donor, repairs: [Repair]) -> Bool {
   key = serial_key(donor.serial)
   donor.owner is :customer or repairs.any(repair => serial_key(repair.serial) == key)
-}
-
-// Spares come first, then opened donors, then complete ones. Within each, a part that would spoil a
-// good assembly comes last, and a cheaper donor comes before a dearer one.
-fn preference(item: Item, donors: [Donor]) -> (Int, Bool, Euros) {
-  spoils_assembly = item.assembly is not none
-  donor = donors[item.location.donor else return (0, spoils_assembly, 0)]
-  tier = match donor.condition {
-    :opened => 1
-    :complete => 2
-  }
-
-  (tier, spoils_assembly, donor.resale)
 }
