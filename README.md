@@ -29,15 +29,14 @@ One JSON file, like [examples/officina.json](examples/officina.json). Amounts ar
 On generated workshops, 100 repairs and 30 donors took up to about 2 seconds, 300 and 100 up to about 3, and 1,000 and 300 up to about a minute. The search for parts is exact, so a large stock of irregular assemblies that are nearly all wanted could take far longer.
 
 ## As a library
-From a module in src/:
+In another Stet project, run `stet add DIR officina/donors`, where DIR is this folder. [donors.stet](donors.stet) has all that you can then use:
 
 ```stet
-import ./planner
-import ./workshop
+import officina/donors
 
 fn print_destinations(json: Str) {
-  shop = workshop.read(json)  // Or build a workshop.Workshop yourself.
-  plan = planner.make_plan(shop)
+  shop = donors.read(json)  // Or build a donors.Workshop yourself.
+  plan = donors.make_plan(shop)
   for transfer in plan.transfers() {
     repair = shop.repairs[transfer.repair]
     source = transfer.from.donor.map(at => "{shop.donors[at].serial}") else "the spares"
@@ -46,7 +45,7 @@ fn print_destinations(json: Str) {
 }
 ```
 
-`plan.outcomes` has each repair's parts or its reason to wait, and `report.render(shop, plan)` gives the sheet. `make_plan` takes `exhaustive_up_to` to change the 14.
+`plan.outcomes` has each repair's parts or its reason to wait, and `donors.render(shop, plan)` gives the sheet. `make_plan` takes `exhaustive_up_to` to change the 14.
 
 ## What's proved, checked and tested
 The numbers are those of the rules in [NOTES.md](NOTES.md). Each proof covers the calls that return. That the planner finishes, and never panics, is only tested.

@@ -4,9 +4,7 @@
 import cli
 import io
 import system
-import ./planner
-import ./report
-import ./workshop
+import ../donors
 
 // Decides which donor machines to strip, and which repairs get their parts.
 data Options {
@@ -30,6 +28,6 @@ fn main() -> u8 {
 }
 
 fn work_sheet(source: [u8]) -> Text {
-  entered = workshop.read(source)
-  report.render(entered, planner.make_plan(entered))
+  entered = donors.read(source)
+  donors.render(entered, donors.make_plan(entered))
 }

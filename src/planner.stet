@@ -1,4 +1,4 @@
-// The library's entry point.
+// Makes a plan, and checks it before it's returned.
 import ./breakup
 import ./plan { Outcome, Plan }
 import ./queue { Queue }
@@ -7,12 +7,10 @@ import ./safety
 import ./waiting
 import ./workshop { Workshop }
 
-// Decides which donors to strip and where each part goes. It fails with a `workshop.Mistake` if the
-// entries contradict each other.
-//
-// If at most `exhaustive_up_to` complete donors have a wanted part, every combination of them is
-// tried. Each one more can double the time.
-pub fn make_plan(workshop: Workshop, exhaustive_up_to: Int = 14) -> Plan {
+// Up to this many complete donors, every combination of them is tried by default.
+pub const usual_limit = 14
+
+pub fn make_plan(workshop: Workshop, exhaustive_up_to: Int = usual_limit) -> Plan {
   claim if succeeds { rules.keeps_the_rules(workshop, result) }
 
   workshop.validate()

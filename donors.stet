@@ -1,0 +1,52 @@
+// Decides which old espresso machines to strip, and which waiting repairs get their parts. This is
+// all that a caller can use.
+pub module
+
+import json
+import ./src/plan
+import ./src/planner
+import ./src/report
+import ./src/rules
+import ./src/stock
+import ./src/workshop
+
+// What the owner enters.
+pub type Workshop = workshop.Workshop
+pub type CatalogEntry = workshop.CatalogEntry
+pub type ModelYears = workshop.ModelYears
+pub type Repair = workshop.Repair
+pub type Promise = workshop.Promise
+pub type Part = workshop.Part
+pub type PartCondition = workshop.PartCondition
+pub type Donor = workshop.Donor
+pub type DonorCondition = workshop.DonorCondition
+pub type Owner = workshop.Owner
+pub type Name = workshop.Name
+pub type Euros = workshop.Euros
+pub type Amount = workshop.Amount
+pub type Mistake = workshop.Mistake
+
+// The answer.
+pub type Plan = plan.Plan
+pub type Outcome = plan.Outcome
+pub type Reason = plan.Reason
+pub type Transfer = plan.Transfer
+pub type Location = stock.Location
+
+// Reads a workshop from JSON. A misspelled field is refused, since it might have been a condition.
+pub fn read(source: [u8]) -> Workshop fails json.Error | Mistake { workshop.read(source) }
+
+// Decides which donors to strip and where each part goes. It fails if the entries contradict each
+// other.
+//
+// If at most `exhaustive_up_to` complete donors have a wanted part, every combination of them is
+// tried. Each one more can double the time.
+pub fn make_plan(shop: Workshop, exhaustive_up_to: Int = planner.usual_limit) -> Plan
+    fails Mistake {
+  claim if succeeds { rules.keeps_the_rules(shop, result) }
+
+  planner.make_plan(shop, exhaustive_up_to)
+}
+
+// The work sheet for the bench. The plan has to be one that was made for this workshop.
+pub fn render(shop: Workshop, made: Plan) -> Text { report.render(shop, made) }
