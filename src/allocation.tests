@@ -53,3 +53,26 @@ test "counting never refuses a job that the matching alone would add" {
     expect allocation.add(needs) == matching.add(needs)
   }
 }
+
+// Each group head was entered with only some of its pieces, and there are jobs for nearly all.
+fn with_irregular_heads(seed: Int, head_count: Int) -> Workshop {
+  var rng = random.new(seed)
+  pieces: List<Name> = ["cam", "valve", "valve", "spring", "shower", "lever"]
+  heads = List.filled_by(head_count, _ => {
+    part("group", pieces.filter(_ => rng.chance(0.6)).map(number => part(number)))
+  })
+
+  kinds = pieces + List.filled(2, Name("group"))
+  repairs = List.filled_by(2 * head_count, at => {
+    job("R{at}", 100, List.filled_by(rng.between(1, 2), _ => kinds[rng.below(kinds.size)]))
+  })
+
+  var workshop = shop(repairs, heads)
+  workshop.catalog += pieces[3..].map(number => entry(number, number))
+  workshop
+}
+
+test "forty group heads that list different pieces don't take minutes" {
+  set_time_limit(60s)
+  expect finishes(with_irregular_heads(0, 40)).has(false)
+}
