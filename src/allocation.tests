@@ -76,3 +76,12 @@ test "forty group heads that list different pieces don't take minutes" {
   set_time_limit(60s)
   expect finishes(with_irregular_heads(0, 40)).has(false)
 }
+
+test "irregular assemblies are shared out in time, and the same way in any order" {
+  set_time_limit(120s)
+  for seed in 0..24 {
+    workshop = with_irregular_heads(seed, 17 + seed)
+    backward = Workshop { ..workshop, spares: workshop.spares.reversed() }
+    expect (seed, finishes(workshop)) == (seed, finishes(backward))
+  }
+}

@@ -74,11 +74,12 @@ fn random_spare(edit rng: random.Rng) -> Part {
   }
 }
 
-test "a job is added exactly when trying everything finds a way" {
-  var rng = random.new(each(0..400))
-  stock = Stock(shop(spares: List.filled_by(rng.between(2, 5), _ => random_spare(edit rng))))
+// Adds random jobs, and compares each answer with trying everything. Only the first `kinds` entries
+// are wanted.
+fn expect_exact(edit rng: random.Rng, take spares: List<Part>, kinds: Int) {
+  stock = Stock(shop(spares: spares))
   demands = List.filled_by(5, _ => {
-    (first, second) = (rng.below(5), rng.below(5))
+    (first, second) = (rng.below(kinds), rng.below(kinds))
     stock.by_entry[first] + if first == second { [] } else { stock.by_entry[second] }
   })
 
@@ -95,4 +96,29 @@ test "a job is added exactly when trying everything finds a way" {
     expect matching.holders.filter_map(holder => holder).sorted() == placed.sorted()
     expect held.all(a => held.all(b => a == b or are_apart(stock, a, b)))
   }
+}
+
+test "a job is added exactly when trying everything finds a way" {
+  var rng = random.new(each(0..400))
+  spares = List.filled_by(rng.between(2, 5), _ => random_spare(edit rng))
+  expect_exact(edit rng, spares, 5)
+}
+
+// Some of these have all the pieces of another, and more.
+fn irregular_pieces(edit rng: random.Rng, depth: Int) -> List<Part> {
+  possible = [part("cam"), part("valve"), part("cam"), part("pump")]
+  var pieces = possible.filter(_ => rng.chance(0.4))
+  if depth > 0 and rng.chance(0.4) {
+    pieces.push(
+      part(if rng.chance(0.7) { "boiler" } else { "group" }, irregular_pieces(edit rng, depth - 1))
+    )
+  }
+
+  pieces
+}
+
+test "that holds for assemblies with the same number and different pieces too" {
+  var rng = random.new(each(0..1000))
+  spares = List.filled_by(rng.between(2, 4), _ => part("group", irregular_pieces(edit rng, 1)))
+  expect_exact(edit rng, spares, each(4, 5))
 }
