@@ -106,11 +106,19 @@ fn Matching.spoiled_assemblies(self) -> Set<Int> {
 fn Matching.settle(edit self, unplaced: [Int]) -> Bool {
   if not unplaced.all(demand => @place(demand)) { return false }
   assembly = @contested_assembly() else return true
-  pieces = List.filled_by(@stock.items[assembly].end - assembly - 1, at => assembly + 1 + at)
+  rivals = @rivals(assembly)
+  fuller = rivals.filter(other => @covers(other, assembly))
+  barer = rivals.filter(other => @covers(assembly, other) and not fuller.has(other))
 
-  // If any of its twins could stay whole, then this one could in its place. So once that has
-  // failed, they can all be split at once, and n twins take n tries where they'd have taken 2^n.
-  @settle_without(pieces) or @settle_without(@twins(assembly))
+  // Splitting an assembly yields all that splitting a barer one does. So if this one stays whole,
+  // the barer ones can too. If it can't, then nor can one that's as full, and those are all split
+  // at once. So n equal assemblies take n tries where they'd have taken 2^n.
+  @settle_without((barer + [assembly]).flat_map(whole => @pieces_of(whole)))
+    or @settle_without(fuller)
+}
+
+fn Matching.pieces_of(self, assembly: Int) -> List<Int> {
+  List.filled_by(@stock.items[assembly].end - assembly - 1, at => assembly + 1 + at)
 }
 
 fn Matching.settle_without(edit self, items: [Int]) -> Bool {
@@ -184,22 +192,26 @@ fn Matching.outermost_allowed(self, item: Int) -> Int {
   outermost
 }
 
-// The assemblies that could trade places with this one in any solution, including itself.
-fn Matching.twins(self, assembly: Int) -> List<Int> {
+// The items that could be used whole in this one's place, including itself. They don't overlap.
+fn Matching.rivals(self, assembly: Int) -> List<Int> {
   @stock.by_entry[@stock.items[assembly].entry].filter(other => {
-    @outermost_allowed(other) == other and @are_alike(assembly, other)
+    @is_allowed(other) and @outermost_allowed(other) == other
   })
 }
 
-fn Matching.are_alike(self, first: Int, second: Int) -> Bool {
+// Whether `item` can supply whatever `other` can, whole or in pieces. Pieces are sorted by number,
+// so one pass pairs them up. It may miss a pairing, which only costs time.
+fn Matching.covers(self, item: Int, other: Int) -> Bool {
   items = @stock.items
-  for offset in 0..items[first].end - first {
-    (a, b) = (first + offset, second + offset)
-    if items[a].entry != items[b].entry or items[a].end - a != items[b].end - b { return false }
-    if @is_allowed(a) != @is_allowed(b) { return false }
+  if items[item].entry != items[other].entry { return false }
+  if @is_allowed(other) and not @is_allowed(item) { return false }
+  var offered = item + 1, wanted = other + 1
+  while offered < items[item].end and wanted < items[other].end {
+    if @covers(offered, wanted) { wanted = items[wanted].end }
+    offered = items[offered].end
   }
 
-  true
+  wanted == items[other].end
 }
 
 fn Matching.hand_over(edit self, item: Int, holder: Int?) {
