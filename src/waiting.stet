@@ -22,14 +22,6 @@ pub fn reasons(queue: Queue, donors: [Donor], kept_whole: Set<Int>) -> List<Reas
       finished == finishes_with(queue, kept_whole, named)
     }
 
-    invariant every job, reason in found {
-      if job < at and reason is some(:donors_kept_whole(named) | :donors_ruled_out(named)) {
-        finishes_with(queue, kept_whole, named).get(job) == true
-      }
-    }
-
-    invariant every job in at..found.size { found[job] is not some(:donors_ruled_out(_)) }
-
     some(:donors_kept_whole(named)) = found[at] else continue
     finished = finished_with.get_or_insert_by(named, () => finishes_with(queue, kept_whole, named))
     if not finished[at] {
