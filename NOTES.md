@@ -1,9 +1,11 @@
 # Notes
 
 ## Open questions about the spec
-- **Does a warranty job justify breaking up any machine, however valuable?** Here it doesn't, because stripping can't be undone. It gets parts first, but counts toward a break-up only for its price and its promise, like any other job. To force one, give the promise a high enough worth.
+- **Does a warranty job justify breaking up any machine, however valuable?** Here it doesn't, because stripping can't be undone. It gets parts first, but counts toward a break-up only for its price and its promise, like any other job. So a free warranty job with no promise doesn't justify even a €1 machine. To force one, give the promise a high enough worth.
 - **May a complete machine be broken up for a paying job, if a warranty job is waiting for the same part?** Here the part would go to the warranty job. So if that job alone doesn't justify the machine, both wait.
 - **Should a paying job wait so that a warranty job's machine stays justified?** Say that two warranty jobs justify a €700 machine together. Breaking up a second one for a paying job would cover one of them too, and leave the first adding only €500. Here rule 6 wins, so the second stays whole and the paying job waits, however much it pays. Its line on the sheet says that the machine would pay, but is ruled out. To get past that, raise the worth of the promise on the job that needs the first machine.
+- **Should a plan break up more than 14 linked machines at once?** Here it may, though not every group of them can then be tried, and one that loses money together could be missed. The alternative is to stop at 14, and leave the other jobs for the next plan.
+- **Is a serial enough to identify a machine?** Here it is, whatever the model, since a misspelled model mustn't expose a customer's machine. So two donors from different makers with the same serial are refused, and a donor is set aside if another maker's machine with its serial is in for repair. Put the maker's initials in front to tell them apart. Leading zeros count, so FA-012 isn't FA-12, and only its `owner` protects a donor that's entered that way.
 - **Does an opened donor lose value when more is taken from it?** Here it doesn't. Its resale value only decides which opened donor is used first.
 - **What is a promise worth?** The spec gives no scale, so the owner puts an amount on each one. Its date only breaks ties.
 

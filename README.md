@@ -24,9 +24,9 @@ One JSON file, like [examples/officina.json](examples/officina.json). Amounts ar
 - Complete machines are chosen for the greatest gain: what the finished jobs are worth, less those machines' resale value. On a tie, they stay whole. That's done for the warranty jobs alone first, and the final choice has to finish at least those warranty jobs. It may finish more.
 - A choice is ruled out if any of its machines is worth as much as the repairs that it adds, even one that a warranty job needs. Breaking up more machines at a loss doesn't rescue such a choice.
 - If up to 14 complete donors have a wanted part, every combination is tried. With more, the choice is improved step by step, and the sheet says so. Each chosen machine still has to pay for itself, but a better choice may exist.
-- Machines can each be justified and still lose money together, so every group of the chosen ones has to pay too, unless a warranty job needs it. Where more than 14 chosen machines are linked by jobs or parts, only the 16,000 or so most promising groups are tried.
+- Machines can each be justified and still lose money together, so every group of the chosen ones has to pay too, unless a warranty job needs it. Where more than 14 chosen machines are linked by jobs or parts, only about 16,000 promising groups are tried, so one that doesn't pay could be missed.
 
-On generated workshops, 100 repairs and 30 donors took up to about 2 seconds, 300 and 100 up to about 3, and 1,000 and 300 up to about a minute. The search for parts is exact, so a large stock of irregular assemblies that are nearly all wanted could take far longer.
+On generated workshops with 16 parts in each donor, 100 repairs and 30 donors took about a second, 300 and 100 up to 20 seconds, and 1,000 and 300 about ten minutes. The search for parts is exact, so it slows down sharply if many assemblies list different pieces and nearly all are wanted: 40 such group heads took a fifth of a second, and 80 up to ten seconds.
 
 ## As a library
 In another Stet project, run `stet add DIR officina/donors`, where DIR is this folder. [donors.stet](donors.stet) has all that you can then use:
@@ -57,19 +57,21 @@ The numbers are those of the rules in [NOTES.md](NOTES.md). Each proof covers th
 - Each repair gets a part for every need, or gets nothing (4).
 - No part is from a complete machine while a spare or an opened donor has a free one that fits (7).
 
-A plan that finished nothing would pass. That jobs do get finished is only tested.
+A plan that finished nothing would pass, and so would refusing every workshop. That jobs do get finished is only tested.
 
 **Proved, relying on the planner's own account of which jobs a set of donors would finish.** That account, and each job's worth, are only tested.
 - The chosen machines finish every job that the plan for the warranty jobs alone does, and with no paying jobs that plan is the one chosen (5). Setting the warranty jobs apart for it is only tested.
-- Each chosen machine is worth less than the finished repairs that would wait without it (6).
+- Each chosen machine is worth less than the finished repairs that would wait without it (6). That lets one repair count toward several machines, so that they also pay as a group is only tested.
 - If a job's reason is that certain donors aren't justified or are ruled out, then breaking those up too would finish it. Which of the two it says, and putting each reason with the right repair, are only tested.
 
 The first two hold for both ways of searching. They rest on two checks on every call: that the search starts from a choice that keeps them, and that the parts are then handed out as chosen.
 
 **Proved outright.** The serving order has each repair once, with the warranty jobs ahead of all the others. `plan.transfers()` lists just the plan's parts, each with its repair and need.
 
-**Only tested,** against a slow model on 2,860 drawn workshops: which jobs are finished, rules 5, 6 and 7 for the whole plan, and every reason for waiting. Each printed sheet is read back and compared with its plan. Of those workshops:
+**Only tested,** against a slow model on 2,860 drawn workshops: which jobs are finished, rules 5, 6 and 7 for the whole plan, that no other free part would spare an assembly, and every reason for waiting. Each printed sheet is read back and compared with its plan. Of those workshops:
 - 2,800 have up to 12 repairs, 9 donors and three models. On these it's also tested that no allowed choice gains more than the one found by trying every combination, and that no group of machines is broken up at a loss unless a warranty job needs it.
 - 60 have 24 repairs, 28 donors and three models, but no assemblies.
 
-Reading the file and the exit codes are tested by examples, and one script runs 300 repairs with 100 donors.
+On another 210 workshops of 15 to 40 donors, in which each part has just one source, it's tested that no group is broken up at a loss.
+
+Reading the file and the exit codes are tested by examples. One script runs 300 repairs with 100 donors, and another runs the example above from a separate project.
