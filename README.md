@@ -17,6 +17,8 @@ One JSON file, like [examples/officina.json](examples/officina.json). Amounts ar
 | `spares` | One physical part: its `number`, a `condition` (`good` if left out, `broken` or `missing`), and if it's an assembly its `pieces`, which are parts too |
 | `donors` | A `serial`, `model`, `owner` (`workshop` or `customer`), `condition` (`complete` or `opened`), `resale` value, and `parts` written like the spares |
 
+Price a warranty job at what leaving it undone would cost you. At 0 it still gets parts first, but it justifies breaking up no machine.
+
 ## How it decides
 - A job is worth its price plus its promise. Warranty jobs are served first, and then the others. Within each group, the job that's worth more goes first, then the one promised sooner, then the one entered first.
 - A job is finished if all its parts can be found along with those of the jobs ahead, even if those have to switch to other parts. Otherwise it gets nothing.
