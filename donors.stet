@@ -20,6 +20,8 @@ pub type Part = workshop.Part
 pub type PartCondition = workshop.PartCondition
 pub type Donor = workshop.Donor
 pub type DonorCondition = workshop.DonorCondition
+pub type BookedRepair = workshop.BookedRepair
+pub type BookedPart = workshop.BookedPart
 pub type Owner = workshop.Owner
 pub type Name = workshop.Name
 pub type Euros = workshop.Euros

@@ -15,7 +15,8 @@ pub fn usable_parts(shop: Workshop, broken_up: [Int]) -> List<Usable> {
 }
 
 pub fn is_a_customers(shop: Workshop, donor: Donor) -> Bool {
-  donor.owner is :customer or shop.repairs.any(repair => repair.serial == donor.serial)
+  in_for_repair = shop.repairs + shop.booked.map(entry => entry.repair)
+  donor.owner is :customer or in_for_repair.any(repair => repair.serial == donor.serial)
 }
 
 fn usable_in(parts: [Part], outer: [Int]) -> List<Usable> {

@@ -2,7 +2,7 @@
 import ./drawn { random_workshop, searchable_count, workshop_count }
 import ./model { finished, gain, is_justified, subsets }
 import ./plan { Reason }
-import ./samples { complete, job, part, shop, under_warranty }
+import ./samples { booked, complete, job, opened, part, shop, under_warranty }
 import ./stock { Location }
 
 fn complete_donors(workshop: Workshop) -> List<Int> {
@@ -262,4 +262,12 @@ test "a €400 machine that would finish a €70,000 job isn't called unjustifie
 
   :waiting(reason) = make_plan(shop(repairs, [], donors)).outcomes[2] else panic("A waits")
   expect reason == :donors_ruled_out([0])
+}
+
+test "a booked repair gets no outcome, and neither its parts nor its machine go to another" {
+  workshop = shop([job("R", 100, ["pump"])], donors: [opened("s-b", [part("pump")])], booked_out: [
+    booked("B", [part("pump")]),
+  ])
+
+  expect make_plan(workshop).outcomes == [:waiting(:no_part([0]))]
 }

@@ -28,7 +28,7 @@ pub fn render(workshop: Workshop, plan: Plan) -> Text {
     section("Still waiting", waiting),
   ]
 
-  set_aside = workshop.donors.filter(donor => belongs_to_customer(donor, workshop.repairs))
+  set_aside = workshop.donors.filter(donor => belongs_to_customer(donor, workshop))
   if not set_aside.is_empty() {
     sections.push(section("Customers' machines, not used as donors", set_aside.map(donor_title)))
   }

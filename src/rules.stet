@@ -78,12 +78,13 @@ pub spec fn is_listed_for(catalog: [CatalogEntry], part: Part, kind: Str, repair
 // Rule 3: it's a spare, or it's in a donor that isn't a customer's.
 pub spec fn is_no_customers(workshop: Workshop, location: Location) -> Bool {
   at = location.donor else return true
-  0 <= at < workshop.donors.size and not is_a_customers(workshop.donors[at], workshop.repairs)
+  0 <= at < workshop.donors.size and not is_a_customers(workshop.donors[at], workshop)
 }
 
-spec fn is_a_customers(donor: Donor, repairs: [Repair]) -> Bool {
+spec fn is_a_customers(donor: Donor, workshop: Workshop) -> Bool {
   donor.owner == :customer
-    or any repair in repairs { serial_key(repair.serial) == serial_key(donor.serial) }
+    or (any repair in workshop.repairs { serial_key(repair.serial) == serial_key(donor.serial) })
+    or any entry in workshop.booked { serial_key(entry.repair.serial) == serial_key(donor.serial) }
 }
 
 // Rule 7: no part is pulled from a complete machine while a spare or an opened donor has a free one

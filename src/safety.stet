@@ -97,7 +97,9 @@ fn is_ours(workshop: Workshop, location: Location) -> Bool {
 
   donor = workshop.donors.get(location.donor else return true) else return false
   key = serial_key(donor.serial)
-  donor.owner is :workshop and workshop.repairs.all(repair => serial_key(repair.serial) != key)
+  donor.owner is :workshop
+    and workshop.repairs.all(repair => serial_key(repair.serial) != key)
+    and workshop.booked.all(entry => serial_key(entry.repair.serial) != key)
 }
 
 // Whether a spare or an opened donor has a free part that could replace a complete machine's.

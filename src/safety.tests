@@ -1,4 +1,4 @@
-import ./samples { complete, job, opened, part, shop }
+import ./samples { booked, complete, job, opened, part, shop }
 import ./workshop { Name }
 
 fn spare(take path: List<Int>) -> Location { Location { donor: none, path } }
@@ -74,4 +74,12 @@ test "a part isn't free if it's broken, a customer's, in a complete machine or i
   expect accepts_pull([Part { number: "cam", condition: :broken }, part("pump")], [])
   expect accepts_pull([], [opened("s-r", [part("cam")]), complete("other", 0, [part("cam")])])
   expect accepts_pull([part("group", [part("cam")])], [], [("group", spare([0]))])
+}
+
+test "a part from a booked repair's machine is refused" {
+  var workshop = shop([job("R", 1, ["pump"])], donors: [opened("s-b", [part("pump")])])
+  plan = Plan { outcomes: [:finished([in_donor(0, [0])])] }
+  expect is_safe(workshop, plan)
+  workshop.booked.push(booked("B", []))
+  expect not is_safe(workshop, plan)
 }

@@ -1,6 +1,9 @@
 // Short ways to write a workshop in a test. Each sample part's number is also its kind.
 import time
-import ./workshop { Amount, CatalogEntry, Donor, ModelYears, Name, Part, Promise, Repair, Workshop }
+import ./workshop {
+  Amount, BookedPart, BookedRepair, CatalogEntry, Donor, ModelYears, Name, Part, Promise, Repair,
+  Workshop,
+}
 
 pub fn entry(number: Name, kind: Name, from: Int = 1960, to: Int = 1990) -> CatalogEntry {
   CatalogEntry { number, kind, fits: [ModelYears { model: "E61", from, to }] }
@@ -27,11 +30,24 @@ pub fn opened(serial: Name, take parts: List<Part>, resale: Amount = 0) -> Donor
   Donor { ..complete(serial, resale, parts), condition: :opened }
 }
 
+// A repair that was given these parts from the spares.
+pub fn booked(id: Name, parts: [Part]) -> BookedRepair {
+  repair = job(id, 100, parts.map(given => given.number))
+  BookedRepair { repair, parts: parts.map(given => BookedPart { part: given }) }
+}
+
 pub fn shop(
   take repairs: List<Repair> = [],
   take spares: List<Part> = [],
   take donors: List<Donor> = [],
+  take booked_out: List<BookedRepair> = [],
 ) -> Workshop {
   kinds: List<Name> = ["pump", "boiler", "group", "cam", "valve"]
-  Workshop { catalog: kinds.map(kind => entry(kind, kind)), repairs, spares, donors }
+  Workshop {
+    catalog: kinds.map(kind => entry(kind, kind)),
+    repairs,
+    spares,
+    donors,
+    booked: booked_out,
+  }
 }

@@ -37,7 +37,7 @@ pub fn Stock.new(workshop: Workshop) -> Stock {
     entries,
   )
   for at, donor in workshop.donors {
-    if belongs_to_customer(donor, workshop.repairs) { continue }
+    if belongs_to_customer(donor, workshop) { continue }
     source = Source { tier: if donor.condition is :opened { 1 } else { 2 }, resale: donor.resale }
     stock.add(donor.parts, Location { donor: at, path: [] }, source, none, entries)
   }
@@ -109,7 +109,9 @@ fn fits(entry: CatalogEntry, repair: Repair) -> Bool {
 fn is_sound(part: Part) -> Bool { part.condition is :good and part.pieces.all(is_sound) }
 
 // A machine that's in for repair is a customer's, even if it was entered as the workshop's too.
-pub fn belongs_to_customer(donor: Donor, repairs: [Repair]) -> Bool {
+pub fn belongs_to_customer(donor: Donor, workshop: Workshop) -> Bool {
   key = serial_key(donor.serial)
-  donor.owner is :customer or repairs.any(repair => serial_key(repair.serial) == key)
+  donor.owner is :customer
+    or workshop.repairs.any(repair => serial_key(repair.serial) == key)
+    or workshop.booked.any(entry => serial_key(entry.repair.serial) == key)
 }

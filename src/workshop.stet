@@ -1,4 +1,5 @@
 // What the owner enters: a catalog of what fits what, the repairs, the spares and the donors.
+// Booking adds the repairs that have been given their parts.
 import json { Json }
 import time
 import unicode
@@ -12,6 +13,7 @@ pub data Workshop {
   repairs: List<Repair>,
   spares: List<Part> = [],
   donors: List<Donor> = [],
+  booked: List<BookedRepair> = [],
 }
 
 pub Workshop is Json
@@ -51,6 +53,12 @@ pub data Donor {
 
 pub type Owner = workshop | customer
 pub type DonorCondition = complete | opened
+
+// A repair that has left the sheet, with a part for each of its needs, in the same order.
+pub data BookedRepair { repair: Repair, parts: List<BookedPart> }
+
+// `from` is the donor's serial, or none for the spares. A position wouldn't survive an edit.
+pub data BookedPart { part: Part, from: Name? = none }
 
 // Entries that contradict each other, so that any plan would rest on a guess.
 pub type Mistake =
@@ -94,6 +102,11 @@ pub fn Workshop.validate(self) fails Mistake {
 
   for repair in @repairs {
     if not ids.add(repair.id) { fail :repeated_repair(repair.id) }
+  }
+
+  for entry in @booked {
+    if not ids.add(entry.repair.id) { fail :repeated_repair(entry.repair.id) }
+    check_numbers(entry.parts.map(held => held.part), numbers)
   }
 
   check_numbers(@spares, numbers)

@@ -1,4 +1,4 @@
-import ./samples { complete, entry, job, opened, part, shop }
+import ./samples { booked, complete, entry, job, opened, part, shop }
 
 const sample = `
   {
@@ -44,6 +44,16 @@ test "every part and piece has to be in the catalog" {
   group = part("group", [part("lever")])
   expect shop(spares: [group]).validate() fails :unknown_number("lever")
   expect shop(donors: [opened("D1", [group])]).validate() fails :unknown_number("lever")
+}
+
+test "a booked repair's id can't be used again, and its parts have to be in the catalog" {
+  entered = booked("R1", [part("pump")])
+  shop([job("R2", 1, [])], booked_out: [entered]).validate()
+  expect shop([job("R1", 1, [])], booked_out: [entered]).validate() fails :repeated_repair("R1")
+  expect shop(booked_out: [entered, entered]).validate() fails :repeated_repair("R1")
+
+  unlisted = each(part("lever"), part("group", [part("lever")]))
+  expect shop(booked_out: [booked("R1", [unlisted])]).validate() fails :unknown_number("lever")
 }
 
 test "only an opened donor may have a missing piece" {
