@@ -3,6 +3,7 @@
 pub module
 
 import json
+import ./src/booking
 import ./src/plan
 import ./src/planner
 import ./src/report
@@ -35,6 +36,10 @@ pub type Reason = plan.Reason
 pub type Transfer = plan.Transfer
 pub type Location = stock.Location
 
+// Keeping the books.
+pub type Booking = booking.Booking
+pub type Refusal = booking.Refusal
+
 // Reads a workshop from JSON. A misspelled field is refused, since it might have been a condition.
 pub fn read(source: [u8]) -> Workshop fails json.Error | Mistake { workshop.read(source) }
 
@@ -52,3 +57,17 @@ pub fn make_plan(shop: Workshop, exhaustive_up_to: Int = planner.usual_limit) ->
 
 // The work sheet for the bench. The plan has to be one that was made for this workshop.
 pub fn render(shop: Workshop, made: Plan) -> Text { report.render(shop, made) }
+
+// Books out the very parts that the workshop's plan gives these repairs. The result's `after` is
+// the workshop to keep. It's refused for an id that's unknown, waiting or already booked, or if the
+// next plan would leave waiting a job that this one finishes.
+pub fn book(shop: Workshop, ids: [Text], exhaustive_up_to: Int = planner.usual_limit) -> Booking
+    fails Mistake | Refusal {
+  booking.book(shop, ids, exhaustive_up_to)
+}
+
+// Books every repair that gets all its parts.
+pub fn book_all(shop: Workshop, exhaustive_up_to: Int = planner.usual_limit) -> Booking
+    fails Mistake {
+  booking.book_all(shop, exhaustive_up_to)
+}

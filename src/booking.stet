@@ -1,0 +1,111 @@
+// Books parts out to repairs. Each call gives a new workshop, so a refusal changes nothing.
+import ./plan { Plan }
+import ./planner { make_plan, usual_limit }
+import ./queue { serving_order }
+import ./stock { Location }
+import ./workshop { BookedPart, BookedRepair, Part, Workshop }
+
+// `plan` is the one from before the booking, and `repairs` has the positions that the booked
+// repairs had then, in serving order.
+pub data Booking { after: Workshop, plan: Plan, repairs: List<Int> }
+
+pub type Refusal =
+  | unknown_repair(Text)
+  | still_waiting(Text)
+  | already_booked(Text)
+  | would_wait(List<Text>)  // These are finished now, but the next plan would leave them waiting.
+
+pub Refusal is Shown {
+  fn text(self) -> Text {
+    match self {
+      :unknown_repair(id) => "there's no repair {id}"
+      :still_waiting(id) => "repair {id} is still waiting for parts"
+      :already_booked(id) => "repair {id} is already booked"
+      :would_wait(ids) => "these would then have to wait, so book them too: {ids.join(", ")}"
+    }
+  }
+}
+
+pub fn book(workshop: Workshop, ids: [Text], exhaustive_up_to: Int = usual_limit) -> Booking {
+  // The ids are looked up first, since a plan can take minutes.
+  named = ids.map(id => position_of(workshop, id))
+  plan = make_plan(workshop, exhaustive_up_to)
+  for at in named {
+    if not is_finished(plan, at) { fail Refusal.still_waiting(workshop.repairs[at].id) }
+  }
+
+  finished = finished_in_order(workshop, plan)
+  repairs = finished.filter(at => named.has(at))
+  after = booked_out(workshop, plan, repairs)
+
+  others = finished.filter(at => not named.has(at)).map(at => "{workshop.repairs[at].id}")
+  delayed = left_waiting(after, others, exhaustive_up_to)
+  if not delayed.is_empty() { fail Refusal.would_wait(delayed) }
+  Booking { after, plan, repairs }
+}
+
+// No finished job is left behind, so none can be made to wait.
+pub fn book_all(workshop: Workshop, exhaustive_up_to: Int = usual_limit) -> Booking {
+  plan = make_plan(workshop, exhaustive_up_to)
+  repairs = finished_in_order(workshop, plan)
+  Booking { after: booked_out(workshop, plan, repairs), plan, repairs }
+}
+
+fn position_of(workshop: Workshop, id: Str) -> Int {
+  if workshop.booked.any(entry => entry.repair.id == id) { fail Refusal.already_booked(id) }
+  workshop.repairs.find_where(repair => repair.id == id) else fail Refusal.unknown_repair(id)
+}
+
+fn is_finished(plan: Plan, repair: Int) -> Bool { plan.outcomes[repair] is :finished(_) }
+
+fn finished_in_order(workshop: Workshop, plan: Plan) -> List<Int> {
+  serving_order(workshop.repairs).filter(at => is_finished(plan, at))
+}
+
+// Those of these repairs that the workshop's plan doesn't finish.
+fn left_waiting(workshop: Workshop, ids: [Text], exhaustive_up_to: Int) -> List<Text> {
+  if ids.is_empty() { return [] }
+  plan = make_plan(workshop, exhaustive_up_to)
+  ids.filter(id => {
+    at = workshop.repairs.find_where(repair => repair.id == id) else panic("it wasn't booked")
+    not is_finished(plan, at)
+  })
+}
+
+// The workshop once these repairs have been given the plan's parts.
+fn booked_out(workshop: Workshop, plan: Plan, repairs: [Int]) -> Workshop {
+  var after = Workshop { ..workshop, repairs: [] }
+  for at in repairs {
+    var parts = List<BookedPart>()
+    for location in plan.outcomes[at].parts() { parts.push(pull(edit after, location)) }
+    after.booked.push(BookedRepair { repair: workshop.repairs[at], parts })
+  }
+
+  for at, repair in workshop.repairs {
+    if not repairs.has(at) { after.repairs.push(repair) }
+  }
+
+  after
+}
+
+fn pull(edit workshop: Workshop, location: Location) -> BookedPart {
+  at = location.donor else return BookedPart { part: take_out(edit workshop.spares, location.path) }
+  edit donor = workshop.donors[at]
+  donor.condition = :opened
+  BookedPart { part: take_out(edit donor.parts, location.path), from: donor.serial }
+}
+
+// Returns the part at the end of the path, and leaves it there as missing.
+fn take_out(edit parts: List<Part>, path: [Int]) -> Part {
+  edit part = parts[path[0]]
+  if part.condition is :missing {
+    panic("a plan only uses parts that are there, and each once")
+  }
+
+  if path.size > 1 { return take_out(edit part.pieces, path[1..]) }
+  replace(edit part, as_missing(part))
+}
+
+fn as_missing(part: Part) -> Part {
+  Part { ..part, condition: :missing, pieces: part.pieces.map(as_missing) }
+}

@@ -1,0 +1,128 @@
+import random
+import ./drawn { random_workshop, workshop_count }
+import ./model
+import ./samples { booked, complete, entry, job, opened, part, shop, under_warranty }
+import ./workshop { Name, Repair }
+
+fn gone(number: Name, take pieces: List<Part> = []) -> Part {
+  Part { number, condition: :missing, pieces }
+}
+
+test "booked parts are left as missing with their pieces, and only their donors are opened" {
+  group = part("group", [part("cam")])
+  (first, second) = (under_warranty(job("W", 0, ["valve"])), job("R", 500, ["group", "pump"]))
+  workshop = shop(
+    [second, job("stuck", 1, ["boiler", "boiler"]), first],
+    [part("boiler", [part("valve")]), part("pump")],
+    [complete("kept", 900, [group]), complete("used", 300, [group])],
+    [booked("earlier", [])],
+  )
+
+  expect each(book(workshop, ["R", "W", "R"]), book_all(workshop)).after == shop(
+    [workshop.repairs[1]],
+    [part("boiler", [gone("valve")]), gone("pump")],
+    [workshop.donors[0], opened("used", [gone("group", [gone("cam")])], resale: 300)],
+    [
+      booked("earlier", []),
+      BookedRepair { repair: first, parts: [BookedPart { part: part("valve") }] },
+      BookedRepair {
+        repair: second,
+        parts: [BookedPart { part: group, from: "used" }, BookedPart { part: part("pump") }],
+      },
+    ],
+  )
+}
+
+test "an id that's unknown, waiting or already booked refuses the whole booking" {
+  workshop = shop([job("R", 1, []), job("stuck", 1, ["pump"])], booked_out: [booked("B", [])])
+  expect book(workshop, ["R", "r"]) fails Refusal.unknown_repair("r")
+  expect book(workshop, ["R", "stuck"]) fails Refusal.still_waiting("stuck")
+  expect book(workshop, ["R", "B"]) fails Refusal.already_booked("B")
+}
+
+test "a job can't be booked alone if it's what justifies another's machine" {
+  late = Repair { ..job("late", 650, ["pump"]), year: 1980 }
+  workshop = Workshop {
+    catalog: [entry("any", "pump"), entry("early", "pump", 1960, 1970)],
+    repairs: [late, under_warranty(job("W", 0, ["pump"]))],
+    spares: [part("any")],
+    donors: [complete("D", 100, [part("early")])],
+  }
+
+  expect book(workshop, ["late"]) fails Refusal.would_wait(["W"])
+  expect book(workshop, ["late", "W"]).repairs == [1, 0]
+  expect book(workshop, ["W"]).after.repairs == [late]
+}
+
+// The model of a booking follows the ticket's words, and calls nothing of booking.stet's.
+fn without_taken(parts: [Part], outer: [Int], taken: [List<Int>]) -> List<Part> {
+  List.filled_by(parts.size, at => {
+    place = outer + [at]
+    is_taken = taken.any(whole => whole.size <= place.size and model.overlap(whole, place))
+    Part {
+      number: parts[at].number,
+      condition: if is_taken { :missing } else { parts[at].condition },
+      pieces: without_taken(parts[at].pieces, place, taken),
+    }
+  })
+}
+
+fn part_at(parts: [Part], path: [Int]) -> Part {
+  if path.size == 1 { parts[path[0]] } else { part_at(parts[path[0]].pieces, path[1..]) }
+}
+
+fn model_booking(workshop: Workshop, plan: Plan, ids: [Text]) -> Workshop {
+  chosen = model.order(workshop).filter(at => ids.has(workshop.repairs[at].id))
+  taken = chosen
+    .flat_map(at => copy plan.outcomes[at].parts())
+    .map(from => [from.donor else -1] + from.path)
+  var after = copy workshop
+  after.repairs.retain(repair => not ids.has(repair.id))
+  after.spares = without_taken(workshop.spares, [-1], taken)
+  for at, edit donor in after.donors {
+    donor.parts = without_taken(donor.parts, [at], taken)
+    if taken.any(place => place[0] == at) { donor.condition = :opened }
+  }
+
+  after.booked += chosen.map(at => BookedRepair {
+    repair: workshop.repairs[at],
+    parts: plan.outcomes[at].parts().map(from => BookedPart {
+      part: part_at(workshop.parts_of(from.donor), from.path),
+      from: from.donor.map(donor => workshop.donors[donor].serial),
+    }),
+  })
+
+  after
+}
+
+fn finished_ids(workshop: Workshop, plan: Plan) -> List<Text> {
+  model.order(workshop)
+    .filter(at => plan.outcomes[at] is :finished(_))
+    .map(at => "{workshop.repairs[at].id}")
+}
+
+test "a booking is the model's, and is refused just if a finished job would then wait" {
+  set_time_limit(120s)
+  var refused = 0
+  for seed in 0..workshop_count {
+    workshop = random_workshop(seed)
+    exhaustive_up_to = if seed % 3 == 0 { 0 } else { 14 }
+    plan = make_plan(workshop, exhaustive_up_to)
+    finished = finished_ids(workshop, plan)
+    expect book_all(workshop, exhaustive_up_to).after == model_booking(workshop, plan, finished)
+
+    var rng = random.new(seed)
+    ids = finished.reversed().filter(_ => rng.chance(0.5))
+    expected = model_booking(workshop, plan, ids)
+    next = finished_ids(expected, make_plan(expected, exhaustive_up_to))
+    delayed = finished.filter(id => not ids.has(id) and not next.has(id))
+    if delayed.is_empty() {
+      expect book(workshop, ids, exhaustive_up_to).after == expected
+    } else {
+      expect book(workshop, ids, exhaustive_up_to) fails Refusal.would_wait(delayed)
+      refused += 1
+    }
+  }
+
+  expect refused >= 10
+}
