@@ -38,6 +38,7 @@ pub type Location = stock.Location
 
 // Keeping the books.
 pub type Booking = booking.Booking
+pub type Return = booking.Return
 pub type Refusal = booking.Refusal
 
 // Reads a workshop from JSON. A misspelled field is refused, since it might have been a condition.
@@ -70,4 +71,11 @@ pub fn book(shop: Workshop, ids: [Text], exhaustive_up_to: Int = planner.usual_l
 pub fn book_all(shop: Workshop, exhaustive_up_to: Int = planner.usual_limit) -> Booking
     fails Mistake {
   booking.book_all(shop, exhaustive_up_to)
+}
+
+// Puts a booked repair back at the end of the repairs, and its parts at the end of the spares. Each
+// number in `broken` marks one more of those parts as broken, earliest first, but not its pieces.
+// It's refused if the repair isn't booked, or has too few such parts.
+pub fn take_back(shop: Workshop, id: Str, broken: [Text] = []) -> Return fails Mistake | Refusal {
+  booking.take_back(shop, id, broken)
 }

@@ -1,4 +1,5 @@
-// Books parts out to repairs. Each call gives a new workshop, so a refusal changes nothing.
+// Books parts out to repairs, and takes them back. Each call gives a new workshop, so a refusal
+// changes nothing.
 import ./plan { Plan }
 import ./planner { make_plan, usual_limit }
 import ./queue { serving_order }
@@ -9,11 +10,16 @@ import ./workshop { BookedPart, BookedRepair, Part, Workshop }
 // repairs had then, in serving order.
 pub data Booking { after: Workshop, plan: Plan, repairs: List<Int> }
 
+// `spares` has the parts' new positions, in the order of the repair's needs.
+pub data Return { after: Workshop, spares: List<Int> }
+
 pub type Refusal =
   | unknown_repair(Text)
   | still_waiting(Text)
   | already_booked(Text)
   | would_wait(List<Text>)  // These are finished now, but the next plan would leave them waiting.
+  | not_booked(Text)
+  | too_few_parts(Text)  // This number was given as broken more often than the repair has it.
 
 pub Refusal is Shown {
   fn text(self) -> Text {
@@ -22,6 +28,8 @@ pub Refusal is Shown {
       :still_waiting(id) => "repair {id} is still waiting for parts"
       :already_booked(id) => "repair {id} is already booked"
       :would_wait(ids) => "these would then have to wait, so book them too: {ids.join(", ")}"
+      :not_booked(id) => "repair {id} isn't booked"
+      :too_few_parts(number) => "the repair has too few parts numbered {number} to mark as broken"
     }
   }
 }
@@ -108,4 +116,27 @@ fn take_out(edit parts: List<Part>, path: [Int]) -> Part {
 
 fn as_missing(part: Part) -> Part {
   Part { ..part, condition: :missing, pieces: part.pieces.map(as_missing) }
+}
+
+pub fn take_back(workshop: Workshop, id: Str, broken: [Text] = []) -> Return {
+  workshop.validate()
+  at = workshop.booked.find_where(entry => entry.repair.id == id) else fail Refusal.not_booked(id)
+  var after = copy workshop
+  entry = after.booked.remove(at)
+  var parts = entry.parts.map(held => held.part)
+  for number in broken { mark_broken(edit parts, number) }
+
+  spares = List.filled_by(parts.size, need => workshop.spares.size + need)
+  after.spares += parts
+  after.repairs.push(entry.repair)
+
+  // The repair's amounts count toward the total again, which may now be too large.
+  after.validate()
+  Return { after, spares }
+}
+
+fn mark_broken(edit parts: List<Part>, number: Str) {
+  at = parts.find_where(part => part.number == number and part.condition is :good)
+    else fail Refusal.too_few_parts(number)
+  parts[at].condition = :broken
 }

@@ -2,7 +2,7 @@ import random
 import ./drawn { random_workshop, workshop_count }
 import ./model
 import ./samples { booked, complete, entry, job, opened, part, shop, under_warranty }
-import ./workshop { Name, Repair }
+import ./workshop { Amount, Mistake, Name, Repair }
 
 fn gone(number: Name, take pieces: List<Part> = []) -> Part {
   Part { number, condition: :missing, pieces }
@@ -125,4 +125,72 @@ test "a booking is the model's, and is refused just if a finished job would then
   }
 
   expect refused >= 10
+}
+
+fn cracked(whole: Part) -> Part { Part { ..whole, condition: :broken } }
+
+test "a return goes to the ends of the lists, and the earliest parts are the broken ones" {
+  (group, pump) = (part("group", [part("cam")]), part("pump"))
+  (other, returning) = (booked("other", [pump]), booked("B", [pump, group, pump, pump]))
+  workshop = shop([job("R", 1, [])], [gone("pump")], [opened("D", [])], [returning, other])
+  expect take_back(workshop, "B", ["pump", "group", "pump"]) == Return {
+    after: shop(
+      [workshop.repairs[0], returning.repair],
+      [gone("pump"), cracked(pump), cracked(group), cracked(pump), pump],
+      workshop.donors,
+      [other],
+    ),
+    spares: [1, 2, 3, 4],
+  }
+}
+
+test "a return is refused if the repair isn't booked, or has too few such parts" {
+  workshop = shop([job("R", 1, [])], booked_out: [booked("B", [part("group", [part("cam")])])])
+  id = each("R", "b")
+  expect take_back(workshop, id) fails Refusal.not_booked(id)
+  expect take_back(workshop, "B", ["group", "group"]) fails Refusal.too_few_parts("group")
+  expect take_back(workshop, "B", ["cam"]) fails Refusal.too_few_parts("cam")
+}
+
+test "a return is refused if the amounts would then be too large" {
+  huge: Amount = 90_000_000_000_000_000
+  var workshop = book_all(shop([job("first", huge, [])])).after
+  workshop.repairs.push(job("second", huge, ["pump"]))
+  workshop.validate()
+  expect take_back(workshop, "first") fails Mistake.amounts_too_large
+}
+
+fn numbers_in(parts: [Part]) -> List<Name> {
+  parts
+    .filter(whole => whole.condition is not :missing)
+    .flat_map(whole => [whole.number] + numbers_in(whole.pieces))
+}
+
+fn inventory(workshop: Workshop) -> List<Name> {
+  held = workshop.booked.flat_map(listed => listed.parts.map(given => given.part))
+  numbers_in(workshop.spares + workshop.donors.flat_map(donor => donor.parts) + held).sorted()
+}
+
+test "no run of bookings and returns loses or copies a part or a repair, or misleads the planner" {
+  seed = each(0..1200)
+  var workshop = random_workshop(seed), rng = random.new(seed)
+  (parts, repairs) = (inventory(workshop), workshop.repairs.sorted_by(repair => repair.id[..]))
+  for _ in 0..6 {
+    if rng.choice(workshop.booked) is some(listed) and rng.chance(0.5) {
+      broken = listed.parts.filter(_ => rng.chance(0.3)).map(given => "{given.part.number}")
+      workshop = take_back(workshop, listed.repair.id, broken).after
+    } else {
+      ids = finished_ids(workshop, make_plan(workshop)).filter(_ => rng.chance(0.6))
+      booking = book(workshop, ids) catch Refusal(:would_wait(_)) { book_all(workshop) }
+      workshop = booking.after
+    }
+
+    expect inventory(workshop) == parts
+    everywhere = workshop.repairs + workshop.booked.map(listed => listed.repair)
+    expect everywhere.sorted_by(repair => repair.id[..]) == repairs
+
+    plan = make_plan(workshop)
+    used = plan.parts().filter_map(from => from.donor)
+    expect model.finished(workshop, used) == finished_in_order(workshop, plan).sorted()
+  }
 }
