@@ -79,3 +79,15 @@ pub fn book_all(shop: Workshop, exhaustive_up_to: Int = planner.usual_limit) -> 
 pub fn take_back(shop: Workshop, id: Str, broken: [Text] = []) -> Return fails Mistake | Refusal {
   booking.take_back(shop, id, broken)
 }
+
+// What to pull for a booking. The workshop has to be the one that was passed to `book`.
+pub fn render_booking(shop: Workshop, made: Booking) -> Text { report.render_booking(shop, made) }
+
+// Where a return's parts now are in the spares.
+pub fn render_return(made: Return) -> Text { report.render_return(made) }
+
+// Each part that's booked out, with its repair and where it came from.
+pub fn render_booked(shop: Workshop) -> Text fails Mistake {
+  shop.validate()
+  report.render_booked(shop)
+}

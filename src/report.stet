@@ -1,14 +1,13 @@
-// A plan as a work sheet for the bench.
+// What's printed for the bench: the work sheet, and what's booked out or comes back.
 import printf
+import ./booking { Booking, Return }
 import ./plan { Plan, Reason, Transfer }
 import ./queue { serving_order, worth }
 import ./stock { belongs_to_customer }
-import ./workshop { Donor, Repair, Workshop }
+import ./workshop { Donor, Part, Repair, Workshop }
 
 // The plan has to be one that was made for this workshop.
 pub fn render(workshop: Workshop, plan: Plan) -> Text {
-  transfers = plan.transfers()
-  from_spares = transfers.filter(transfer => transfer.from.donor is none)
   var finished = List<Text>(), waiting = List<Text>()
   for at in serving_order(workshop.repairs) {
     repair = workshop.repairs[at]
@@ -22,8 +21,7 @@ pub fn render(workshop: Workshop, plan: Plan) -> Text {
   }
 
   var sections: List<Text> = [
-    section("Dismantling list", dismantling_list(workshop, transfers)),
-    section("From the spares", from_spares.map(transfer => transfer_line(workshop, transfer))),
+    transfer_sections(workshop, plan.transfers()),
     section("Repairs that get all their parts", finished),
     section("Still waiting", waiting),
   ]
@@ -38,6 +36,41 @@ pub fn render(workshop: Workshop, plan: Plan) -> Text {
   }
 
   sections.join("\n")
+}
+
+// The workshop has to be the one from before the booking.
+pub fn render_booking(workshop: Workshop, booking: Booking) -> Text {
+  transfers = booking.plan.transfers().filter(transfer => booking.repairs.has(transfer.repair))
+  ids = booking.repairs.map(at => printf.replace_control_chars(workshop.repairs[at].id))
+  listed = if ids.is_empty() { "none" } else { ids.join(", ") }
+  "{transfer_sections(workshop, transfers)}\nBooked: {listed}\n"
+}
+
+pub fn render_return(returned: Return) -> Text {
+  section("Back in the spares", returned.spares.map(at => {
+    part = returned.after.spares[at]
+    "#{at + 1} {part_title(returned.after, part)}: {part.condition.name}"
+  }))
+}
+
+// The workshop has to be valid.
+pub fn render_booked(workshop: Workshop) -> Text {
+  var lines = List<Text>()
+  for entry in workshop.booked {
+    for held in entry.parts {
+      source = held.from else "the spares"
+      lines.push("{entry.repair.id}: {part_title(workshop, held.part)} from {source}")
+    }
+  }
+
+  section("Booked out", lines)
+}
+
+fn transfer_sections(workshop: Workshop, transfers: [Transfer]) -> Text {
+  from_spares = transfers.filter(transfer => transfer.from.donor is none)
+  section("Dismantling list", dismantling_list(workshop, transfers))
+    + "\n"
+    + section("From the spares", from_spares.map(transfer => transfer_line(workshop, transfer)))
 }
 
 fn section(heading: Str, lines: [Text]) -> Text {
@@ -93,6 +126,12 @@ fn names(workshop: Workshop, donors: [Int]) -> Text {
 }
 
 fn kinds(repair: Repair, needs: [Int]) -> Text { needs.map(at => "{repair.needs[at]}").join(", ") }
+
+fn part_title(workshop: Workshop, part: Part) -> Text {
+  entry = workshop.catalog.first_where(listed => listed.number == part.number)
+    else panic("a valid workshop's parts are in its catalog")
+  "{part.number} ({entry.kind})"
+}
 
 fn donor_title(donor: Donor) -> Text { "{donor.serial}, {donor.model}" }
 

@@ -1,7 +1,9 @@
 // Reads the printed sheet as someone at the bench would, and compares it with the plan.
+import ./booking { book, book_all, take_back }
 import ./drawn { random_workshop, workshop_count }
 import ./model
 import ./planner { make_plan }
+import ./samples { job, opened, part, shop }
 import ./stock { Location }
 
 fn lines_under(sheet: Str, heading: Str) -> List<Text> {
@@ -116,4 +118,34 @@ test "the sheet lists each repair once, in its turn and under its outcome, and c
   customers = workshop.donors.filter(donor => model.is_a_customers(workshop, donor))
   expect lines_under(sheet, "Customers' machines, not used as donors")
     == customers.map(donor => "{donor.serial}, {donor.model}")
+}
+
+test "a booking prints the sheet's own lines for just its repairs" {
+  workshop = random_workshop(each(0..1200))
+  sheet = render(workshop, make_plan(workshop))
+  all = book_all(workshop)
+  ids = all.repairs.map(at => "{workshop.repairs[at].id}")
+  (first_two, _) = sheet.cut_text("Repairs that get all their parts")
+  expect render_booking(workshop, all)
+    == "{first_two}Booked: {if ids.is_empty() { "none" } else { ids.join(", ") }}\n"
+
+  id = ids.first() else return
+  printed = render_booking(workshop, book(workshop, [id]) catch _ { return })
+  expect printed.lines().filter(line => line.contains(" -> "))
+    == sheet.lines().filter(line => line.ends_with(" -> {id}"))
+}
+
+test "a heading with no parts has none" {
+  workshop = book_all(shop([job("R", 1, [])])).after
+  expect render_booked(workshop) == "Booked out\n  none\n"
+  expect render_return(take_back(workshop, "R")) == "Back in the spares\n  none\n"
+}
+
+test "booked parts are listed by need, and a line break in a name adds no line" {
+  workshop =
+    shop([job("R\nX", 1, ["cam", "pump"])], [part("pump")], [opened("D\nY", [part("cam")])])
+  booking = book_all(workshop)
+  expect render_booking(workshop, booking).lines().size == 8
+  expect render_booked(booking.after)
+    == "Booked out\n  R�X: cam (cam) from D�Y\n  R�X: pump (pump) from the spares\n"
 }
