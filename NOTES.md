@@ -41,5 +41,5 @@
 - Returning puts a repair at the end of `repairs` and its parts at the end of `spares`, and changes no donor. Each `--broken` marks the earliest of its parts with that number that's still good, and never a piece. It's refused if the repair isn't booked, or has too few such parts.
 - The list of booked parts gives each one's kind from the catalog, and the serial that its donor had when it was booked.
 - A saved file keeps the order of its fields, and its numbers as they were written. Booking no repairs still saves it.
-- A booking or a return is refused if the file wouldn't open afterwards, because its amounts would be too large or an assembly nested too deeply.
+- A return is refused if the amounts would then be too large to add up, since the file wouldn't open.
 - Runs that change the same file take turns. The file is saved before anything is printed, so it stays saved if the output is lost.

@@ -16,7 +16,9 @@ pub data Workshop {
   booked: List<BookedRepair> = [],
 }
 
-pub Workshop is Json
+pub Workshop is Json { is_saved = true }
+pub Part is Json
+pub BookedPart is Json
 
 // A part number, the kind of part that it is, such as "pump", and the machines that it fits.
 pub data CatalogEntry { number: Name, kind: Name, fits: List<ModelYears> }
