@@ -7,6 +7,18 @@ Decides which old espresso machines to strip, and which waiting repairs get thei
 
 That prints [examples/officina.txt](examples/officina.txt). With no file, it reads standard input. It exits with 1 for a mistake in the workshop, 2 for a wrong option or an unreadable file, and 3 if output was lost.
 
+## Booking parts out
+| Command | What it does |
+|-|-|
+| `FILE --book ID` | Books out the parts that the sheet gives this repair, and prints what to pull. It may be repeated |
+| `FILE --book-all` | The same, for every repair that gets all its parts |
+| `FILE --return ID` | Puts a booked repair back at the end of `repairs`, and its parts at the end of `spares`. Each `--broken NUMBER` marks one more of them as broken |
+| `FILE --booked` | Lists the parts that are booked out, and changes nothing |
+
+Booking marks each part `missing` where it was, opens its donor, and moves the repair to `booked`. It's refused if the next sheet would leave waiting a job that this one finishes, and the message names those jobs, so that you can book them too. Once a job is done you may delete its entry, which frees no part.
+
+Booking and returning save FILE, indented, and print only after that. A refusal exits with 1 and leaves FILE untouched, and a failed save exits with 3. Mixing these options exits with 2, and so does booking or returning without a real FILE.
+
 ## What you enter
 One JSON file, like [examples/officina.json](examples/officina.json). Amounts are euros, with up to two decimals.
 
@@ -16,6 +28,7 @@ One JSON file, like [examples/officina.json](examples/officina.json). Amounts ar
 | `repairs` | An `id`, the machine's `serial`, `model` and `year`, the kinds that it `needs`, `warranty` (true or false) and a `price`. It may have a `promise`, with a `due` date and what keeping it is `worth` |
 | `spares` | One physical part: its `number`, a `condition` (`good` if left out, `broken` or `missing`), and if it's an assembly its `pieces`, which are parts too |
 | `donors` | A `serial`, `model`, `owner` (`workshop` or `customer`), `condition` (`complete` or `opened`), `resale` value, and `parts` written like the spares |
+| `booked` | Written by booking: the `repair`, and its `parts` in the order of its needs. Each has the `part`, and the serial of the donor that it's `from`, which is left out for a spare |
 
 Price a warranty job at what leaving it undone would cost you. At 0 it still gets parts first, but it justifies breaking up no machine.
 

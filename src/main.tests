@@ -1,5 +1,9 @@
 // These tests run the real main on a simulated machine.
-import server/scenarios { CommandResult, run_command }
+import json
+import server/scenarios {
+  CommandResult, check_all_or_nothing, check_concurrent, main_host, read_file, run_command,
+  write_file,
+}
 
 const example: [u8] = embed "../examples/officina.json"
 const example_sheet: [u8] = embed "../examples/officina.txt"
@@ -37,4 +41,259 @@ test "damaged input is planned or refused, and never panics" (position: u16, new
   index = Int(position) % input.size
   if new_byte is some(byte) { input[index] = byte } else { input.truncate(index) }
   _ = work_sheet(input) catch _ { return }
+}
+
+const fits = `"fits": [{"model": "Faema E61", "from": 1961, "to": 1974}]`
+
+const shop = `
+  {
+    "catalog": [
+      {"number": "GR-61", "kind": "group head", FITS},
+      {"number": "CAM-61", "kind": "cam", FITS},
+      {"number": "VLV-4", "kind": "valve", FITS},
+      {"number": "PMP-A", "kind": "pump", FITS},
+      {"number": "BLR-11", "kind": "boiler", FITS}],
+    "repairs": [
+      {"id": "Conti", "serial": "FA-7702", "model": "Faema E61", "year": 1968,
+        "needs": ["boiler"], "warranty": false, "price": 900},
+      {"id": "Greco", "serial": "FA-6120", "model": "Faema E61", "year": 1968,
+        "needs": ["group head", "pump"], "warranty": false, "price": 550,
+        "promise": {"due": "2027-02-05", "worth": 150.5}},
+      {"id": "Villa", "serial": "FA-9004", "model": "Faema E61", "year": 1968,
+        "needs": ["cam"], "warranty": false, "price": 200},
+      {"id": "Ferri", "serial": "FA-3310", "model": "Faema E61", "year": 1968,
+        "needs": ["valve"], "warranty": true, "price": 0}],
+    "spares": [{"number": "PMP-A"}],
+    "donors": [
+      {"serial": "FA-1042", "model": "Faema E61", "owner": "workshop", "condition": "opened",
+        "resale": 250, "parts": [{"number": "GR-61",
+          "pieces": [{"number": "CAM-61", "condition": "broken"}, {"number": "VLV-4"}]}]},
+      {"serial": "FA-5566", "model": "Faema E61", "owner": "workshop", "condition": "complete",
+        "resale": 1400, "parts": [
+          {"number": "GR-61", "pieces": [{"number": "CAM-61"}, {"number": "VLV-4"}]},
+          {"number": "BLR-11"}]},
+      {"serial": "fa 6120", "model": "Faema E61", "owner": "workshop", "condition": "opened",
+        "resale": 0, "parts": [{"number": "CAM-61"}]}]
+  }
+  `.replace("FITS", fits)
+
+// Rossi is only finished because Bianchi takes the spare, and so justifies the donor.
+const two_pumps = `
+  {
+    "catalog": [
+      {"number": "PMP-A", "kind": "pump", FITS},
+      {"number": "PMP-B", "kind": "pump",
+        "fits": [{"model": "Faema E61", "from": 1961, "to": 1965}]}],
+    "repairs": [
+      {"id": "Bianchi", "serial": "FA-2871", "model": "Faema E61", "year": 1970,
+        "needs": ["pump"], "warranty": false, "price": 650},
+      {"id": "Rossi", "serial": "FA-3310", "model": "Faema E61", "year": 1963,
+        "needs": ["pump"], "warranty": true, "price": 0}],
+    "spares": [{"number": "PMP-A"}],
+    "donors": [{"serial": "FA-800", "model": "Faema E61", "owner": "workshop",
+      "condition": "complete", "resale": 100, "parts": [{"number": "PMP-B"}]}]
+  }
+  `.replace("FITS", fits)
+
+fn with_file(contents: Str, scene: fn()) {
+  scenarios.run(main, autostart: false, files: [("in", contents)], scene)
+}
+
+fn printed_by(arguments: Str) -> Text {
+  ended = run_command(arguments)
+  expect (ended.exit_code, ended.stderr) == (0, "")
+  ended.stdout
+}
+
+// Checks that the command prints nothing and leaves the file alone. Returns its message.
+fn error_from(arguments: Str, exit_code: Int) -> Text {
+  before = read_file("in")
+  ended = run_command(arguments, input: shop)
+  expect (ended.exit_code, ended.stdout) == (exit_code, "")
+  expect read_file("in") == before
+  ended.stderr
+}
+
+test "parts are booked, listed and returned, and each next sheet follows" with scenarios {
+  with_file(shop, () => {
+    expect printed_by("in --book Greco") == """
+      Dismantling list
+        FA-5566, Faema E61: BREAK UP this complete machine, worth €1400.00
+          #1 GR-61 (group head, with all its pieces) -> Greco
+
+      From the spares
+        #1 PMP-A (pump) -> Greco
+
+      Booked: Greco
+
+      """
+
+    expect printed_by("in") == """
+      Dismantling list
+        FA-1042, Faema E61: already opened
+          #1 GR-61 > #2 VLV-4 (valve) -> Ferri
+        FA-5566, Faema E61: already opened
+          #2 BLR-11 (boiler) -> Conti
+
+      From the spares
+        none
+
+      Repairs that get all their parts
+        Ferri, Faema E61 1968, worth €0.00, warranty
+        Conti, Faema E61 1968, worth €900.00
+
+      Still waiting
+        Villa, Faema E61 1968, worth €200.00
+          not enough usable parts for: cam
+
+      Customers' machines, not used as donors
+        fa 6120, Faema E61
+
+      """
+
+    expect printed_by("in --book-all") == """
+      Dismantling list
+        FA-1042, Faema E61: already opened
+          #1 GR-61 > #2 VLV-4 (valve) -> Ferri
+        FA-5566, Faema E61: already opened
+          #2 BLR-11 (boiler) -> Conti
+
+      From the spares
+        none
+
+      Booked: Ferri, Conti
+
+      """
+
+    expect printed_by("in --booked") == """
+      Booked out
+        Greco: GR-61 (group head) from FA-5566
+        Greco: PMP-A (pump) from the spares
+        Ferri: VLV-4 (valve) from FA-1042
+        Conti: BLR-11 (boiler) from FA-5566
+
+      """
+
+    expect printed_by("in --return Greco --broken GR-61") == """
+      Back in the spares
+        #2 GR-61 (group head): broken
+        #3 PMP-A (pump): good
+
+      """
+
+    expect printed_by("in") == """
+      Dismantling list
+        none
+
+      From the spares
+        #2 GR-61 > #1 CAM-61 (cam) -> Villa
+
+      Repairs that get all their parts
+        Villa, Faema E61 1968, worth €200.00
+
+      Still waiting
+        Greco, Faema E61 1968, worth €700.50, promised for 2027-02-05
+          not enough usable parts for: group head
+
+      Customers' machines, not used as donors
+        fa 6120, Faema E61
+
+      """
+  })
+}
+
+test "a job that would make another wait is only booked along with it" with scenarios {
+  with_file(two_pumps, () => {
+    expect error_from("in --book Bianchi", 1)
+      == "donors: these would then have to wait, so book them too: Rossi\n"
+    expect printed_by("in --book Bianchi --book Rossi") == """
+      Dismantling list
+        FA-800, Faema E61: BREAK UP this complete machine, worth €100.00
+          #1 PMP-B (pump) -> Rossi
+
+      From the spares
+        #1 PMP-A (pump) -> Bianchi
+
+      Booked: Rossi, Bianchi
+
+      """
+  })
+}
+
+test "a refusal exits with 1, even if nothing could be saved" with scenarios {
+  (arguments, message) = each(
+    ("--book Ferri --book Neri", "there's no repair Neri"),
+    ("--book Ferri --book Villa", "repair Villa is still waiting for parts"),
+    ("--book Ferri --book Greco", "repair Greco is already booked"),
+    ("--return Ferri", "repair Ferri isn't booked"),
+    (
+      "--return Greco --broken CAM-61",
+      "the repair has too few parts numbered CAM-61 to mark as broken",
+    ),
+  )
+
+  is_full = each(false, true)
+  with_file(shop, () => {
+    _ = printed_by("in --book Greco")
+    if is_full { main_host().edit_disk(disk => disk.free_bytes = 0) }
+    expect error_from("in {arguments}", 1) == "donors: {message}\n"
+  })
+}
+
+test "a wrong mix of options, or no real file to save, exits with 2" with scenarios {
+  arguments = each(
+    "in --book Greco --book-all",
+    "in --book Greco --return Greco",
+    "in --book Greco --booked",
+    "in --book-all --return Greco",
+    "in --book-all --booked",
+    "in --return Greco --booked",
+    "in --return Greco --return Conti",
+    "in --broken GR-61",
+    "in --book Greco --broken GR-61",
+    "--book Greco",
+    "- --book-all",
+    "--return Greco",
+    "absent --book-all",
+    ". --book-all",
+  )
+
+  with_file(shop, () => expect error_from(arguments, 2) != "")
+}
+
+test "a failed save exits with 3" with scenarios {
+  with_file(shop, () => {
+    main_host().edit_disk(disk => disk.free_bytes = 0)
+    expect error_from("in --book-all", 3).starts_with("donors: the save failed")
+  })
+}
+
+test "listing changes nothing, and deleting a booked entry frees no part" with scenarios {
+  with_file(shop, () => {
+    expect run_command("--booked", input: shop) == CommandResult { stdout: "Booked out\n  none\n" }
+    expect printed_by("in --booked") == "Booked out\n  none\n" and read_file("in") == shop[..]
+
+    _ = printed_by("in --book Greco --book Greco")
+    var file = json.parse(read_file("in") else "").tree()
+    _ = file.remove("booked")
+    _ = file.push_at(["repairs"], json.parse(shop).at("repairs").item(1).tree())
+    write_file("in", file.json())
+    expect printed_by("in").contains("not enough usable parts for: group head, pump")
+  })
+}
+
+test "a crash or a failing disk leaves the old file or the new one" with scenarios {
+  arguments = each("in --book Conti", "in --return Greco --broken GR-61")
+  with_file(shop, () => {
+    _ = printed_by("in --book Greco")
+    check_all_or_nothing(arguments)
+  })
+}
+
+test "two runs at once take turns, so neither's change is lost" with scenarios {
+  second = each("in --book Conti", "in --book Ferri", "in --book-all", "in --return Greco")
+  with_file(shop, () => {
+    _ = printed_by("in --book Greco")
+    check_concurrent("in --book Conti", second)
+  })
 }

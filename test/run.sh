@@ -31,6 +31,22 @@ test "$(grep -c -- '-> R' sheet)" = 100
 test "$(grep -c -- '-> R2[0-9][0-9]$' sheet)" = 100
 grep -q 'too many complete donors' sheet
 
+# One job is booked, then the other 99 that were finished, and one comes back broken.
+"$PROGRAM" large.json --book R298 > booking
+test "$(grep -- '-> R' booking)" = "$(grep -- '-> R298$' sheet)"
+"$PROGRAM" large.json --book-all > booking
+"$PROGRAM" large.json --booked > booked
+test "$(grep -c '^  R2[0-9][0-9]: ' booked)" = 100
+"$PROGRAM" large.json --return R298 --broken G | grep -qx '  #1 G (group): broken'
+
+# Standard input isn't a real file, whatever it's called and wherever it comes from.
+cp "$examples/officina.json" shop.json
+code=0
+"$PROGRAM" /dev/stdin --book-all < shop.json > booking 2> err || code=$?
+test "$code" = 2
+test ! -s booking
+cmp "$examples/officina.json" shop.json
+
 # Assemblies that are nested absurdly deep are refused, and don't overflow the stack.
 awk 'BEGIN {
   printf "{\"catalog\": [{\"number\": \"G\", \"kind\": \"group\", \"fits\": []}], \"repairs\": [], \"spares\": ["
