@@ -58,9 +58,15 @@ fn print_destinations(json: Str) {
     Console.print("{repair.id} gets a {repair.needs[transfer.need]} from {source}")
   }
 }
+
+fn book_and_return(json: Str) {
+  booking = donors.book(donors.read(json), ["Greco"])  // Or donors.book_all(shop).
+  returned = donors.take_back(booking.after, "Greco", ["GR-61"])  // That part came back broken.
+  for line in donors.render_return(returned).lines() { Console.print(line) }
+}
 ```
 
-`plan.outcomes` has each repair's parts or its reason to wait, and `donors.render(shop, plan)` gives the sheet. `make_plan` takes `exhaustive_up_to` to change the 14.
+`plan.outcomes` has each repair's parts or its reason to wait, and `donors.render(shop, plan)` gives the sheet. `make_plan`, `book` and `book_all` take `exhaustive_up_to` to change the 14. Booking and returning touch no file: keep the workshop in the result's `after`. They fail with a `Refusal`, or a `Mistake` in the workshop.
 
 ## What's proved, checked and tested
 The numbers are those of the rules in [NOTES.md](NOTES.md). Each proof covers the calls that return. That the planner finishes, and never panics, is only tested.

@@ -1,5 +1,5 @@
 #!/bin/sh
-# Adds the library to another project, and plans the example from there.
+# Adds the library to another project, and plans and books the example from there.
 set -eu
 project=$(cd "$(dirname "$0")/.." && pwd)
 
@@ -13,7 +13,10 @@ cat >> src/main.stet <<'END'
 
 const example: [u8] = embed "officina.json"
 
-fn main() { print_destinations(example.utf8_lossy()) }
+fn main() {
+  print_destinations(example.utf8_lossy())
+  book_and_return(example.utf8_lossy())
+}
 END
 cp "$project/examples/officina.json" src
 stet run src/main.stet > destinations
@@ -22,4 +25,6 @@ Rossi gets a pump from the spares
 Ferri gets a valve from FA-1042
 Greco gets a group head from FA-5566
 Conti gets a boiler from FA-5566
+Back in the spares
+  #2 GR-61 (group head): broken
 END
