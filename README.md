@@ -1,6 +1,6 @@
 # Donor machines for espresso repairs
 
-Decides which old espresso machines to strip, and which waiting repairs get their parts. It's a library with a small command, which prints the dismantling list, each part's destination, and the jobs still waiting with the reason for each.
+Decides which old espresso machines to strip, and which waiting repairs get their parts. It's a library with a small command, which prints the dismantling list, each part's destination, and the jobs still waiting with the reason for each. It also books those parts out, and takes them back.
 
     stet build
     tmp/main examples/officina.json
@@ -41,7 +41,7 @@ Price a warranty job at what leaving it undone would cost you. At 0 it still get
 - If up to 14 complete donors have a wanted part, every combination is tried. With more, the choice is improved step by step, and the sheet says so. Each chosen machine still has to pay for itself, but a better choice may exist.
 - Machines can each be justified and still lose money together, so every group of the chosen ones has to pay too, unless a warranty job needs it. Where more than 14 chosen machines are linked by jobs or parts, only about 16,000 promising groups are tried, so one that doesn't pay could be missed.
 
-On generated workshops with 16 parts in each donor, 100 repairs and 30 donors took about a second, 300 and 100 up to 20 seconds, and 1,000 and 300 about ten minutes. The search for parts is exact, so it slows down sharply if many assemblies list different pieces and nearly all are wanted: 40 such group heads took a fifth of a second, and 80 up to ten seconds.
+On generated workshops with 16 parts in each donor, 100 repairs and 30 donors took about a second, 300 and 100 up to 20 seconds, and 1,000 and 300 about ten minutes. The search for parts is exact, so it slows down sharply if many assemblies list different pieces and nearly all are wanted: 40 such group heads took a fifth of a second, and 80 up to ten seconds. `--book` makes two plans, so it can take twice as long.
 
 ## As a library
 In another Stet project, run `stet add DIR officina/donors`, where DIR is this folder. [donors.stet](donors.stet) has all that you can then use:
@@ -74,7 +74,7 @@ The numbers are those of the rules in [NOTES.md](NOTES.md). Each proof covers th
 **Checked on every call, by a proved check.** Before a plan is returned, it's checked against what was entered, and the program panics if the check fails. It's proved that no plan skips the check, and that a plan passes exactly when it keeps these rules, which [src/rules.stet](src/rules.stet) states apart from the check's code:
 - No part is used twice, or along with an assembly that it's in (1).
 - Each part is there, works along with all its pieces, and is listed for the need's kind and the machine's model and year (2).
-- No part is from a donor that's marked as a customer's, or has a repair's serial (3). Serials are proved to be compared by their letters and the digits 0 to 9. Ignoring case is left to Stet's Unicode library, and only tested here.
+- No part is from a donor that's marked as a customer's, or has the serial of a repair, booked or not (3). Serials are proved to be compared by their letters and the digits 0 to 9. Ignoring case is left to Stet's Unicode library, and only tested here.
 - Each repair gets a part for every need, or gets nothing (4).
 - No part is from a complete machine while a spare or an opened donor has a free one that fits (7).
 
@@ -89,10 +89,17 @@ The first two hold for both ways of searching. They rest on two checks on every 
 
 **Proved outright.** The serving order has each repair once, with the warranty jobs ahead of all the others. `plan.transfers()` lists just the plan's parts, each with its repair and need.
 
+**Booking and returning.** Code that refused everything would pass these claims too, so that fair bookings and returns go through is only tested.
+- It's proved that they leave as many parts of each number as there were, counting pieces, over the spares, the donors and the booked repairs together (8). That the right parts go to the right repair, and what's marked `broken` or `opened`, are only tested.
+- Rule 9 is checked on every `--book` that leaves a finished job behind, by making the next plan. It's proved that a booking only succeeds if that plan finishes every job that the first one did, apart from those named. That the named ones are booked, and that `--book-all` leaves none behind, are only tested.
+- The new text is read back before every save, and it's proved to be refused unless it opens as the new workshop. It's also proved that the command only writes through Stet's all-or-nothing update, and prints a booking or a return only once that has succeeded. That a refusal, a crash or a second run at the same time does the file no harm (10), and that the rest of it stays as it was written, are only tested.
+
+Bookings are compared with a model on the 2,860 workshops below, and 1,200 of those go through runs of bookings and returns.
+
 **Only tested,** against a slow model on 2,860 drawn workshops: which jobs are finished, rules 5, 6 and 7 for the whole plan, that no other free part would spare an assembly, and every reason for waiting. Each printed sheet is read back and compared with its plan. Of those workshops:
 - 2,800 have up to 12 repairs, 9 donors and three models. On these it's also tested that no allowed choice gains more than the one found by trying every combination, and that no group of machines is broken up at a loss unless a warranty job needs it.
 - 60 have 24 repairs, 28 donors and three models, but no assemblies.
 
 On another 210 workshops of 15 to 40 donors, in which each part has just one source, it's tested that no group is broken up at a loss.
 
-Reading the file and the exit codes are tested by examples. One script runs 300 repairs with 100 donors, and another runs the example above from a separate project.
+Reading the file and the exit codes are tested by examples. One script plans and books 300 repairs with 100 donors, and another runs the example above from a separate project.

@@ -64,12 +64,16 @@ pub fn render(shop: Workshop, made: Plan) -> Text { report.render(shop, made) }
 // next plan would leave waiting a job that this one finishes.
 pub fn book(shop: Workshop, ids: [Text], exhaustive_up_to: Int = planner.usual_limit) -> Booking
     fails Mistake | Refusal {
+  claim if succeeds { rules.keeps_every_part(shop, result.after) }
+
   booking.book(shop, ids, exhaustive_up_to)
 }
 
 // Books every repair that gets all its parts.
 pub fn book_all(shop: Workshop, exhaustive_up_to: Int = planner.usual_limit) -> Booking
     fails Mistake {
+  claim if succeeds { rules.keeps_every_part(shop, result.after) }
+
   booking.book_all(shop, exhaustive_up_to)
 }
 
@@ -77,6 +81,8 @@ pub fn book_all(shop: Workshop, exhaustive_up_to: Int = planner.usual_limit) -> 
 // number in `broken` marks one more of those parts as broken, earliest first, but not its pieces.
 // It's refused if the repair isn't booked, or has too few such parts.
 pub fn take_back(shop: Workshop, id: Str, broken: [Text] = []) -> Return fails Mistake | Refusal {
+  claim if succeeds { rules.keeps_every_part(shop, result.after) }
+
   booking.take_back(shop, id, broken)
 }
 

@@ -2,7 +2,7 @@ import random
 import ./drawn { random_workshop, workshop_count }
 import ./model
 import ./samples { booked, complete, entry, job, opened, part, shop, under_warranty }
-import ./workshop { Amount, Mistake, Name, Repair }
+import ./workshop { Amount, Mistake, Repair }
 
 fn gone(number: Name, take pieces: List<Part> = []) -> Part {
   Part { number, condition: :missing, pieces }

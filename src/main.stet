@@ -29,6 +29,9 @@ Options is cli.Cli {
 }
 
 fn main() -> u8 {
+  // Only `update` writes, and it saves a file whole or not at all.
+  claim never uses files except [files.read, io.update]
+
   // Otherwise a second --return would silently replace the first.
   options = cli.read<Options>("donors", reject_repeats: true) catch e { return cli.report(e) }
   if options.book.size > 0 or options.book_all or options.returning is not none {
@@ -58,8 +61,10 @@ fn work_sheet(source: [u8]) -> Text {
 
 fn booked_list(source: [u8]) -> Text { donors.render_booked(donors.read(source)) }
 
-// Nothing is printed until the file is saved, so no part is pulled for a booking that was lost.
 fn change_file(path: Path, options: Options) -> u8 {
+  // Nothing is printed until the file is saved, so no part is pulled for a booking that was lost.
+  claim before io.write_stdout(_) { io.update returned _ }
+
   // This is worked out before the update, so that a refusal needs nothing to be writable.
   source = read_real_file(path) catch e { return io.report(2, "donors: {e}") }
   proposed = changed(source, options) catch e { return refuse("{e}") }

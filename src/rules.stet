@@ -3,7 +3,7 @@
 // a claim of its own. So a slip in a helper can't change what's claimed.
 import ./plan { Outcome, Plan }
 import ./stock { Location }
-import ./workshop { CatalogEntry, Donor, Part, Repair, Workshop, serial_key }
+import ./workshop { BookedPart, CatalogEntry, Donor, Part, Repair, Workshop, serial_key }
 
 pub spec fn keeps_the_rules(workshop: Workshop, plan: Plan) -> Bool {
   plan.outcomes.size == workshop.repairs.size
@@ -119,4 +119,38 @@ pub spec fn could_replace_a_pull(
 pub spec fn is_in_complete_machine(workshop: Workshop, location: Location) -> Bool {
   at = location.donor else return false
   0 <= at < workshop.donors.size and workshop.donors[at].condition == :complete
+}
+
+// Rule 8: there are as many parts of each number as before, counting every piece.
+pub spec fn keeps_every_part(before: Workshop, after: Workshop) -> Bool {
+  every number: Text {
+    count_in_workshop(after, number) == count_in_workshop(before, number)
+  }
+}
+
+pub spec fn count_in_workshop(workshop: Workshop, number: Text) -> Int {
+  count_among(workshop.spares, number)
+    + workshop.donors.sum(donor => count_among(donor.parts, number))
+    + workshop.booked.sum(entry => count_held(entry.parts, number))
+}
+
+pub spec fn count_held(parts: [BookedPart], number: Text) -> Int {
+  parts.sum(held => count_in(held.part, number))
+}
+
+pub spec fn count_among(parts: [Part], number: Text) -> Int {
+  parts.sum(part => count_in(part, number))
+}
+
+// A missing part's pieces are gone with it.
+pub spec fn count_in(part: Part, number: Text) -> Int {
+  if part.condition == :missing { return 0 }
+  (if part.number == number { 1 } else { 0 }) + part.pieces.sum(piece => count_in(piece, number))
+}
+
+// Whether the plan finishes the repair with this id, for rule 9.
+pub spec fn finishes(workshop: Workshop, plan: Plan, id: Str) -> Bool {
+  any at, repair in workshop.repairs {
+    repair.id == id and plan.outcomes.get(at) is some(:finished(_))
+  }
 }

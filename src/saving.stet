@@ -11,7 +11,7 @@ pub WouldNotOpen is Shown {
 
 // `after` has to come from booking or returning, on the workshop that `source` holds.
 pub fn rewritten(source: [u8], after: Workshop) -> Text {
-  claim if succeeds { opens_as(result, after) }
+  claim if succeeds { workshop.read(result) == after }
 
   var file = tree_of(source)
   update_parts(edit file, "spares", after.spares)
