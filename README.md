@@ -92,7 +92,7 @@ The first two hold for both ways of searching. They rest on two checks on every 
 **Booking and returning.** Code that refused everything would pass these claims too, so that fair bookings and returns go through is only tested.
 - It's proved that they leave as many parts of each number as there were, counting pieces, over the spares, the donors and the booked repairs together (8). That the right parts go to the right repair, and what's marked `broken` or `opened`, are only tested.
 - Rule 9 is checked on every `--book` that leaves a finished job behind, by making the next plan. It's proved that a booking only succeeds if that plan finishes every job that the first one did, apart from those named. That the named ones are booked, and that `--book-all` leaves none behind, are only tested.
-- The new text is read back before every save, and it's proved to be refused unless it opens as the new workshop. It's also proved that the command only writes through Stet's all-or-nothing update, and prints a booking or a return only once that has succeeded. That a refusal, a crash or a second run at the same time does the file no harm (10), and that the rest of it stays as it was written, are only tested.
+- The new text is read back before every save, and it's proved to be refused unless it opens as the new workshop. It's also proved that the command only writes through Stet's all-or-nothing update, and prints a booking or a return only once that has succeeded. It's only tested that this text is what's saved, that the rest of the file stays as it was written, and that a refusal, a crash or a second run at the same time does it no harm (10).
 
 Bookings are compared with a model on the 2,860 workshops below, and 1,200 of those go through runs of bookings and returns.
 
