@@ -1,8 +1,7 @@
 # Notes
 
 ## Open questions about the spec
-- **Should a warranty job that comes in later get a part that's booked to a paying job?** Here it doesn't, since that part may already be fitted. So rule 5 is about the repairs on the sheet. To free the part, return the paying job.
-- **Should booking one job be allowed to open a machine that only pays along with others?** Here it is, as in the ticket's example, so rule 6 is about the whole sheet. The other jobs are still finished by the next sheet, but nothing holds their parts until they're booked.
+- **Should a customer's opened machine be shelved?** The ticket only refuses an unknown serial or a complete donor. But shelving would put a customer's parts among the spares, for any repair to take, so here it's refused under rule 3. If the machine has become the workshop's, set its `owner`, and delete any repair that has its serial, booked or not.
 
 ## Rules that must always hold
 1. No physical part is sent to two repairs, and no piece is sent anywhere if its assembly is.
@@ -12,9 +11,10 @@
 5. A warranty job never waits because of a paying job: if it would be finished with no paying jobs in the shop, it's finished.
 6. A complete machine is broken up only if the repairs that this adds are worth more than it is. Those are the finished repairs that would wait if just that machine were kept whole.
 7. No part is pulled from a complete machine while a spare or an opened donor has a free one that fits.
-8. Booking and returning never lose or copy a part. Each one that was there is in exactly one place afterwards: a donor, the spares or one booked repair.
+8. Booking, returning and shelving never lose or copy a part. Each one that was there is in exactly one place afterwards: a donor, the spares or one booked repair.
 9. Booking some jobs never makes another that the sheet finished wait.
 10. The file is saved whole or not at all, and still opens. A refusal leaves it untouched.
+11. Shelving never changes the condition of a part or a piece.
 
 ## Other rules
 - A donor is a customer's if its `owner` says so, or if any repair, booked or not, has its serial. It's skipped, and listed on the sheet. That holds even if a warranty job could use it and it's only in for a paying repair: rule 3 comes before rule 5.
@@ -37,8 +37,13 @@
 - On the sheet, `#2` is the second part in the list where it was entered, and `>` goes down into an assembly.
 - Booking takes the very parts that the sheet gives those repairs. Each is marked `missing` where it was, with its pieces, and a complete donor that gives one becomes `opened`. The repairs move to the end of `booked`, in serving order.
 - Booking is refused as a whole for an id that's unknown, waiting or already booked. A refusal under rule 9 names the jobs that would wait, in serving order.
+- A warranty job that comes in later doesn't get a part that's booked to a paying job, since it may already be fitted. So rule 5 is about the repairs on the sheet. To free the part, return the paying job.
+- Booking one job may open a machine that only pays along with others, so rule 6 is about the whole sheet. The other jobs are still finished by the next sheet, but nothing holds their parts until they're booked.
 - A booked repair isn't on the sheet, and gets no more parts, even if its needs are edited. Deleting its entry frees no part.
 - Returning puts a repair at the end of `repairs` and its parts at the end of `spares`, and changes no donor. Each `--broken` marks the earliest of its parts with that number that's still good, and never a piece. It's refused if the repair isn't booked, or has too few such parts.
+- Shelving moves each of a donor's parts that isn't `missing` to the end of `spares`, in the order entered and as it was written. Broken ones move too, and an assembly keeps all its pieces, even missing ones. The donor's entry goes even if nothing was left. Its missing parts go with it, and so do their pieces, however those are marked.
+- Shelving is refused if no donor has that serial, or if the donor is complete or a customer's, even one with no parts left.
+- Parts that were booked out of a shelved donor stay booked, and can still be returned.
 - The list of booked parts gives each one's kind from the catalog, and the serial that its donor had when it was booked.
 - A saved file keeps the order of its fields, and its numbers as they were written. Booking no repairs still saves it.
 - A return is refused if the amounts would then be too large to add up, since the file wouldn't open.
