@@ -39,6 +39,7 @@ pub type Location = stock.Location
 // Keeping the books.
 pub type Booking = booking.Booking
 pub type Return = booking.Return
+pub type Shelving = booking.Shelving
 pub type Refusal = booking.Refusal
 
 // Reads a workshop from JSON. A misspelled field is refused, since it might have been a condition.
@@ -84,6 +85,13 @@ pub fn take_back(shop: Workshop, id: Str, broken: [Text] = []) -> Return fails M
   claim if succeeds { rules.keeps_every_part(shop, result.after) }
 
   booking.take_back(shop, id, broken)
+}
+
+// Moves an opened donor's parts that aren't missing to the end of the spares, just as they are, and
+// removes the donor. Serials are compared by their letters and digits. It's refused if no donor has
+// this one, or if the donor is complete or a customer's.
+pub fn shelve(shop: Workshop, serial: Str) -> Shelving fails Mistake | Refusal {
+  booking.shelve(shop, serial)
 }
 
 // What to pull for a booking. The workshop has to be the one that was passed to `book`.

@@ -1,11 +1,11 @@
-// Books parts out to repairs, and takes them back. Each call gives a new workshop, so a refusal
-// changes nothing.
+// Books parts out to repairs, takes them back, and shelves what's left of a donor. Each call gives
+// a new workshop, so a refusal changes nothing.
 import ./plan { Plan }
 import ./planner { make_plan, usual_limit }
 import ./queue { serving_order }
 import ./rules { count_among, count_held, count_in, count_in_workshop, finishes, keeps_every_part }
-import ./stock { Location }
-import ./workshop { BookedPart, BookedRepair, Name, Part, Workshop }
+import ./stock { Location, belongs_to_customer }
+import ./workshop { BookedPart, BookedRepair, Name, Part, Workshop, serial_key }
 
 // `plan` is the one from before the booking, and `repairs` has the positions that the booked
 // repairs had then, in serving order.
@@ -14,6 +14,9 @@ pub data Booking { after: Workshop, plan: Plan, repairs: List<Int> }
 // `spares` has the parts' new positions, in the order of the repair's needs.
 pub data Return { after: Workshop, spares: List<Int> }
 
+// `serial` is the donor's, as it was entered, and `spares` has its parts' new positions.
+pub data Shelving { after: Workshop, serial: Name, spares: List<Int> }
+
 pub type Refusal =
   | unknown_repair(Text)
   | still_waiting(Text)
@@ -21,6 +24,9 @@ pub type Refusal =
   | would_wait(List<Name>)  // These are finished now, but the next plan would leave them waiting.
   | not_booked(Text)
   | too_few_parts(Text)  // This number was given as broken more often than the repair has it.
+  | unknown_donor(Text)
+  | customers_machine(Text)
+  | still_complete(Text)
 
 pub Refusal is Shown {
   fn text(self) -> Text {
@@ -31,6 +37,9 @@ pub Refusal is Shown {
       :would_wait(ids) => "these would then have to wait, so book them too: {ids.join(", ")}"
       :not_booked(id) => "repair {id} isn't booked"
       :too_few_parts(number) => "the repair has too few parts numbered {number} to mark as broken"
+      :unknown_donor(serial) => "there's no donor {serial}"
+      :customers_machine(serial) => "donor {serial} is a customer's machine, so it can't be shelved"
+      :still_complete(serial) => "donor {serial} is complete, so it can't be shelved"
     }
   }
 }
@@ -199,4 +208,23 @@ fn mark_broken(edit parts: List<Part>, number: Str) {
   at = parts.find_where(part => part.number == number and part.condition is :good)
     else fail Refusal.too_few_parts(number)
   parts[at].condition = :broken
+}
+
+pub fn shelve(workshop: Workshop, serial: Str) -> Shelving {
+  workshop.validate()
+  key = serial_key(serial)
+  at = workshop.donors.find_where(donor => serial_key(donor.serial) == key)
+    else fail Refusal.unknown_donor(serial)
+  donor = workshop.donors[at]
+
+  // Rule 3: once they were among the spares, nothing would mark these parts as a customer's.
+  if belongs_to_customer(donor, workshop) { fail Refusal.customers_machine(donor.serial) }
+  if donor.condition is :complete { fail Refusal.still_complete(donor.serial) }
+
+  parts = donor.parts.filter(part => part.condition is not :missing)
+  spares = List.filled_by(parts.size, moved => workshop.spares.size + moved)
+  var after = copy workshop
+  _ = after.donors.remove(at)
+  after.spares += parts
+  Shelving { after, serial: donor.serial, spares }
 }

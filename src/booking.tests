@@ -2,7 +2,7 @@ import random
 import ./drawn { random_workshop, workshop_count }
 import ./model
 import ./samples { booked, complete, entry, job, opened, part, shop, under_warranty }
-import ./workshop { Amount, Mistake, Repair }
+import ./workshop { Amount, Donor, Mistake, Repair }
 
 fn gone(number: Name, take pieces: List<Part> = []) -> Part {
   Part { number, condition: :missing, pieces }
@@ -160,6 +160,77 @@ test "a return is refused if the amounts would then be too large" {
   expect take_back(workshop, "first") fails Mistake.amounts_too_large
 }
 
+test "shelving moves what's there to the end of the spares, just as it is, and removes the donor" {
+  group = cracked(part("group", [gone("valve"), cracked(part("cam")), part("cam")]))
+  donor = opened("FA-12", [part("pump"), gone("boiler", [part("valve")]), group, part("cam")])
+  (first, last) = (opened("FA-012", [part("pump")]), complete("FA-120", 9, [part("cam")]))
+  workshop = shop([job("R", 1, [])], [gone("pump")], [first, donor, last], [booked("B", [])])
+  expect shelve(workshop, each("FA-12", "fa 1.2")) == Shelving {
+    after: Workshop {
+      ..workshop,
+      spares: [gone("pump"), part("pump"), group, part("cam")],
+      donors: [first, last],
+    },
+    serial: "FA-12",
+    spares: [1, 2, 3],
+  }
+}
+
+test "a donor with nothing left is still removed" {
+  workshop = shop(donors: [opened("D", [gone("pump")]), opened("E", [])])
+  expect shelve(workshop, "D").after == shop(donors: [workshop.donors[1]])
+  expect shelve(workshop, "E").after == shop(donors: [workshop.donors[0]])
+}
+
+test "shelving is refused for an unknown serial, a complete donor or a mistake in the workshop" {
+  workshop = shop([job("R", 1, [])], donors: [complete("D-1", 0, []), opened("E", [])])
+  serial = each("D", "SR", "")
+  expect shelve(workshop, serial) fails Refusal.unknown_donor(serial)
+  expect shelve(workshop, "d1") fails Refusal.still_complete("D-1")
+  expect shelve(shop(donors: [opened("E", []), opened("e", [])]), "E") fails Mistake.repeated_donor(
+    "e"
+  )
+}
+
+test "a customer's machine isn't shelved, however it's known to be one" {
+  donor = opened("s-r", [part("pump")])
+  workshop = each(
+    shop(donors: [Donor { ..donor, owner: :customer }]),
+    shop([job("R", 1, [])], donors: [donor]),
+    shop(donors: [donor], booked_out: [booked("R", [])]),
+  )
+
+  expect shelve(workshop, "SR") fails Refusal.customers_machine("s-r")
+}
+
+// This follows the ticket's words and rule 3. It's none if the donor may not be shelved.
+fn model_shelving(workshop: Workshop, donor: Donor) -> Workshop? {
+  if donor.condition is not :opened or model.is_a_customers(workshop, donor) { return none }
+  var after = copy workshop
+  after.donors.retain(other => other != donor)
+  for left in donor.parts {
+    if left.condition is :good | :broken { after.spares.push(left) }
+  }
+
+  after
+}
+
+test "shelving is the model's, before and after a booking, and finishes no more or fewer jobs" {
+  drawn = random_workshop(each(0..1200))
+  for workshop in [drawn, book_all(drawn).after] {
+    finished = finished_ids(workshop, make_plan(workshop))
+    for donor in workshop.donors {
+      if model_shelving(workshop, donor) is some(expected) {
+        after = shelve(workshop, donor.serial.lower_ascii()).after
+        expect after == expected
+        expect finished_ids(after, make_plan(after)) == finished
+      } else {
+        expect shelve(workshop, donor.serial) fails Refusal(_)
+      }
+    }
+  }
+}
+
 fn numbers_in(parts: [Part]) -> List<Name> {
   parts
     .filter(whole => whole.condition is not :missing)
@@ -193,4 +264,16 @@ test "no run of bookings and returns loses or copies a part or a repair, or misl
     used = plan.parts().filter_map(from => from.donor)
     expect model.finished(workshop, used) == finished_in_order(workshop, plan).sorted()
   }
+}
+
+test "booked parts can all be returned once their donors are shelved, and none is lost or copied" {
+  drawn = random_workshop(each(0..1200))
+  var workshop = book_all(drawn).after
+  for donor in drawn.donors {
+    workshop = (shelve(workshop, donor.serial) catch Refusal(_) { continue }).after
+    expect inventory(workshop) == inventory(drawn)
+  }
+
+  for listed in copy workshop.booked { workshop = take_back(workshop, listed.repair.id).after }
+  expect workshop.booked.is_empty() and inventory(workshop) == inventory(drawn)
 }
