@@ -100,6 +100,9 @@ pub fn render_booking(shop: Workshop, made: Booking) -> Text { report.render_boo
 // Where a return's parts now are in the spares.
 pub fn render_return(made: Return) -> Text { report.render_return(made) }
 
+// Where a shelved donor's parts now are in the spares.
+pub fn render_shelving(made: Shelving) -> Text { report.render_shelving(made) }
+
 // Each part that's booked out, with its repair and where it came from.
 pub fn render_booked(shop: Workshop) -> Text fails Mistake {
   shop.validate()

@@ -1,6 +1,6 @@
-// What's printed for the bench: the work sheet, and what's booked out or comes back.
+// What's printed for the bench: the work sheet, and what's booked out, comes back or is shelved.
 import printf
-import ./booking { Booking, Return }
+import ./booking { Booking, Return, Shelving }
 import ./plan { Plan, Reason, Transfer }
 import ./queue { serving_order, worth }
 import ./stock { belongs_to_customer }
@@ -47,10 +47,12 @@ pub fn render_booking(workshop: Workshop, booking: Booking) -> Text {
 }
 
 pub fn render_return(returned: Return) -> Text {
-  section("Back in the spares", returned.spares.map(at => {
-    part = returned.after.spares[at]
-    "#{at + 1} {part_title(returned.after, part)}: {part.condition.name}"
-  }))
+  section("Back in the spares", spare_lines(returned.after, returned.spares))
+}
+
+pub fn render_shelving(shelving: Shelving) -> Text {
+  serial = printf.replace_control_chars(shelving.serial)
+  section("Shelved from {serial}", spare_lines(shelving.after, shelving.spares))
 }
 
 // The workshop has to be valid.
@@ -64,6 +66,13 @@ pub fn render_booked(workshop: Workshop) -> Text {
   }
 
   section("Booked out", lines)
+}
+
+fn spare_lines(workshop: Workshop, positions: [Int]) -> List<Text> {
+  positions.map(at => {
+    part = workshop.spares[at]
+    "#{at + 1} {part_title(workshop, part)}: {part.condition.name}"
+  })
 }
 
 fn transfer_sections(workshop: Workshop, transfers: [Transfer]) -> Text {

@@ -1,5 +1,5 @@
 // Reads the printed sheet as someone at the bench would, and compares it with the plan.
-import ./booking { book, book_all, take_back }
+import ./booking { book, book_all, shelve, take_back }
 import ./drawn { random_workshop, workshop_count }
 import ./model
 import ./planner { make_plan }
@@ -139,6 +139,7 @@ test "a heading with no parts has none" {
   workshop = book_all(shop([job("R", 1, [])])).after
   expect render_booked(workshop) == "Booked out\n  none\n"
   expect render_return(take_back(workshop, "R")) == "Back in the spares\n  none\n"
+  expect render_shelving(shelve(shop(donors: [opened("D", [])]), "D")) == "Shelved from D\n  none\n"
 }
 
 test "booked parts are listed by need, and a line break in a name adds no line" {
@@ -148,4 +149,11 @@ test "booked parts are listed by need, and a line break in a name adds no line" 
   expect render_booking(workshop, booking).lines().size == 8
   expect render_booked(booking.after)
     == "Booked out\n  R�X: cam (cam) from D�Y\n  R�X: pump (pump) from the spares\n"
+}
+
+test "shelved parts are listed with their own conditions, and a line break adds no line" {
+  cam = Part { ..part("cam"), condition: :broken }
+  workshop = shop([], [part("pump")], [opened("D\nY", [part("group", [cam]), cam])])
+  expect render_shelving(shelve(workshop, "dy"))
+    == "Shelved from D�Y\n  #2 group (group): good\n  #3 cam (cam): broken\n"
 }
