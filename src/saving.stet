@@ -1,5 +1,6 @@
-// Writes a booking or a return into the owner's JSON. Encoding the whole workshop afresh would
-// reorder its fields, spell out every default and respell its amounts, so the text is edited.
+// Writes a booking, a return or a shelving into the owner's JSON. Encoding the whole workshop
+// afresh would reorder its fields, spell out every default and respell its amounts, so the text is
+// edited.
 import json { Json, Tree }
 import ./workshop { Part, Workshop }
 
@@ -9,11 +10,12 @@ pub WouldNotOpen is Shown {
   fn text(self) -> Text { "the file wouldn't open as it should afterwards" }
 }
 
-// `after` has to come from booking or returning, on the workshop that `source` holds.
+// `after` has to come from booking, returning or shelving, on the workshop that `source` holds.
 pub fn rewritten(source: [u8], after: Workshop) -> Text {
   claim if succeeds { workshop.read(result) == after }
 
   var file = tree_of(source)
+  move_shelved_parts(edit file, after)
   update_parts(edit file, "spares", after.spares)
   for at, donor in after.donors {
     edit_item(edit file, "donors", at, (edit written) => {
@@ -34,12 +36,22 @@ fn opens_as(text: Str, expected: Workshop) -> Bool {
   (workshop.read(text) catch _ { return false }) == expected
 }
 
+// A donor that's no longer in the workshop was shelved. Its parts move as they were written.
+fn move_shelved_parts(edit file: Tree, after: Workshop) {
+  kept = Set.of(after.donors.map(donor => "{donor.serial}"))
+  at = items(file, "donors").find_where(donor => not kept.has(serial_of(donor))) else return
+  donor = file.remove_at(["donors", "{at}"]) else panic("it was just found")
+  for part in items(donor, "parts") {
+    if condition_of(part) != "missing" { _ = file.push_at(["spares"], part) }
+  }
+}
+
 // Parts keep their positions, so only their conditions differ, and any new ones are at the end.
 fn update_parts(edit holder: Tree, list: Str, parts: [Part]) {
   count = items(holder, list).size
   for at, part in parts[..count] {
     edit_item(edit holder, list, at, (edit written) => {
-      if (written.at("condition").as_text() else "good") != part.condition.name {
+      if condition_of(written) != part.condition.name {
         _ = written.put("condition", json.from_text(part.condition.name))
       }
 
@@ -71,6 +83,12 @@ fn update_repairs(edit file: Tree, after: Workshop) {
 }
 
 fn id_of(repair: Tree) -> Text { repair.at("id").as_text() else panic("a repair has an id") }
+
+fn serial_of(donor: Tree) -> Text {
+  donor.at("serial").as_text() else panic("a donor has a serial")
+}
+
+fn condition_of(part: Tree) -> Text { part.at("condition").as_text() else "good" }
 
 // A list that's left out is empty.
 fn items(holder: Tree, list: Str) -> [Tree] { holder.list_at(list) else [] }

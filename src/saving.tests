@@ -1,5 +1,5 @@
 import random
-import ./booking { book_all, take_back }
+import ./booking { Refusal, book_all, shelve, take_back }
 import ./drawn { random_workshop }
 
 // Its fields are in no usual order, and it spells out some defaults and leaves out others.
@@ -61,6 +61,46 @@ test "the text opens as the new workshop after each booking and return" {
   }
 }
 
+fn donor_with(serial: Str, parts: Str) -> Text {
+  `{"parts":[`
+    + parts
+    + `],"serial":"`
+    + serial
+    + `","model":"M","condition":"opened",`
+    + `"owner":"workshop","resale":10.50}`
+}
+
+fn file_with(donors: [Text], rest: Str = "") -> Text {
+  `{"catalog":[{"number":"C","kind":"c","fits":[]}],"donors":[`
+    + donors.join(",")
+    + `],"repairs":[]`
+    + rest
+    + "}"
+}
+
+test "shelved parts and the other donors stay as they were written" {
+  (lost, plain) = (`{"condition":"missing","number":"C"}`, `{"number":"C"}`)
+  assembly = `{"pieces":[` + lost + `,{"condition":"good","number":"C"}],"number":"C"}`
+  (first, last) = (donor_with("A", plain), donor_with("Z", lost))
+  source = file_with([first, donor_with(`\u00c8 1`, [assembly, lost, plain].join(",")), last])
+  expect rewritten(source, shelve(workshop.read(source), "è1").after)
+    == json.pretty(file_with([first, last], `,"spares":[` + assembly + "," + plain + "]")) + "\n"
+
+  emptied = file_with([last])
+  expect rewritten(emptied, shelve(workshop.read(emptied), "Z").after)
+    == json.pretty(file_with([])) + "\n"
+}
+
+test "the text opens as the new workshop after each shelving" {
+  var shop = book_all(random_workshop(each(0..1200))).after
+  var text = json.encode_deep(shop)
+  for donor in copy shop.donors {
+    shop = (shelve(shop, donor.serial) catch Refusal(_) { continue }).after
+    text = rewritten(text, shop)
+    expect workshop.read(text) == shop
+  }
+}
+
 fn nested(depth: Int) -> Text {
   spare = `{"number":"G","pieces":[`.repeat(depth) + "]}".repeat(depth)
   written.replace(`"donors"`, `"spares":[` + spare + `],"donors"`)
@@ -73,4 +113,10 @@ test "the deepest assembly that can be read can be booked and returned" {
   expect workshop.read(booked) == shop
   after = take_back(shop, "R").after
   expect workshop.read(rewritten(booked, after)) == after
+}
+
+test "the deepest assembly that can be read can be shelved" {
+  source = file_with([donor_with("D", `{"number":"C","pieces":[`.repeat(256) + "]}".repeat(256))])
+  after = shelve(workshop.read(source), "D").after
+  expect workshop.read(rewritten(source, after)) == after
 }
