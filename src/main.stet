@@ -1,7 +1,7 @@
 // donors [FILE] [--booked]
-// donors FILE --book ID... | --book-all | --return ID [--broken NUMBER...]
+// donors FILE --book ID... | --book-all | --return ID [--broken NUMBER...] | --shelve SERIAL
 //
-// Reads a workshop as JSON, and prints the plan for it, or books parts out and takes them back.
+// Reads a workshop as JSON, and prints the plan for it, or books, returns or shelves parts.
 import cli
 import io
 import system
@@ -15,10 +15,11 @@ data Options {
   book_all: Bool,         // book every repair that gets all its parts, and save FILE
   returning: Text?,       // put this booked repair and its parts back, and save FILE
   broken: List<Text>,     // with --return, mark one more part with this number as broken
+  shelve: Text?,          // move what's left of this opened donor to the spares, and save FILE
   booked: Bool,           // list the parts that are booked out
 }
-  where [book.size > 0, book_all, returning is not none, booked].count(is_given => is_given) <= 1,
-    "--book, --book-all, --return and --booked can't be mixed",
+  where at_most_one([book.size > 0, book_all, returning is not none, shelve is not none, booked]),
+    "--book, --book-all, --return, --shelve and --booked can't be mixed",
     broken.is_empty() or returning is not none, "--broken needs --return"
 
 Options is cli.Cli {
@@ -26,17 +27,26 @@ Options is cli.Cli {
   book as "--book ID"
   returning as "--return ID"
   broken as "--broken NUMBER"
+  shelve as "--shelve SERIAL"
+}
+
+fn at_most_one(options: [Bool]) -> Bool { options.count(is_given => is_given) <= 1 }
+
+fn Options.changes_file(self) -> Bool {
+  @book.size > 0 or @book_all or @returning is not none or @shelve is not none
 }
 
 fn main() -> u8 {
   // Only `update` writes, and it saves a file whole or not at all.
   claim never uses files except [files.read, io.update]
 
-  // Otherwise a second --return would silently replace the first.
+  // Otherwise a second --return or --shelve would silently replace the first.
   options = cli.read<Options>("donors", reject_repeats: true) catch e { return cli.report(e) }
-  if options.book.size > 0 or options.book_all or options.returning is not none {
-    path = options.file?.path()
-      else return cli.report(cli.invalid("donors", "booking or returning needs a FILE to save"))
+  if options.changes_file() {
+    path = options.file?.path() else return cli.report(
+      cli.invalid("donors", "to book, return or shelve, give a FILE to save")
+    )
+
     return change_file(path, options)
   }
 
@@ -106,6 +116,12 @@ fn changed(source: [u8], options: Options) -> Change {
     returned = donors.take_back(entered, id, options.broken)
     file = saving.rewritten(source, returned.after)
     return Change { file, output: donors.render_return(returned) }
+  }
+
+  if options.shelve is some(serial) {
+    shelving = donors.shelve(entered, serial)
+    file = saving.rewritten(source, shelving.after)
+    return Change { file, output: donors.render_shelving(shelving) }
   }
 
   booking = if options.book_all {

@@ -95,6 +95,58 @@ const two_pumps = `
   }
   `.replace("FITS", fits)
 
+const half_stripped = `
+  {
+    "catalog": [
+      {"number": "GR-61", "kind": "group head", FITS},
+      {"number": "CAM-61", "kind": "cam", FITS},
+      {"number": "VLV-4", "kind": "valve", FITS},
+      {"number": "PMP-A", "kind": "pump", FITS},
+      {"number": "BLR-11", "kind": "boiler", FITS}],
+    "repairs": [
+      {"id": "Greco", "serial": "FA-6120", "model": "Faema E61", "year": 1968,
+        "needs": ["group head"], "warranty": false, "price": 550},
+      {"id": "Villa", "serial": "FA-9004", "model": "Faema E61", "year": 1968,
+        "needs": ["cam", "pump"], "warranty": false, "price": 200}],
+    "spares": [{"number": "PMP-A"}],
+    "donors": [
+      {"serial": "FA-1042", "model": "Faema E61", "owner": "workshop", "condition": "opened",
+        "resale": 250, "parts": [
+          {"number": "BLR-11", "condition": "missing"},
+          {"number": "GR-61",
+            "pieces": [{"number": "VLV-4", "condition": "missing"}, {"number": "CAM-61"}]},
+          {"number": "PMP-A", "condition": "broken"}]},
+      {"serial": "FA-5566", "model": "Faema E61", "owner": "workshop", "condition": "complete",
+        "resale": 1400, "parts": [
+          {"number": "GR-61", "pieces": [{"number": "CAM-61"}, {"number": "VLV-4"}]},
+          {"number": "BLR-11"}]}]
+  }
+  `.replace("FITS", fits)
+
+// FA-2210's only part is booked out, and there's no list of spares.
+const bare_frame = `
+  {
+    "catalog": [
+      {"number": "GR-61", "kind": "group head", FITS},
+      {"number": "CAM-61", "kind": "cam", FITS},
+      {"number": "VLV-4", "kind": "valve", FITS},
+      {"number": "PMP-A", "kind": "pump", FITS},
+      {"number": "BLR-11", "kind": "boiler", FITS}],
+    "repairs": [],
+    "donors": [
+      {"serial": "FA-2210", "model": "Faema E61", "owner": "workshop", "condition": "opened",
+        "resale": 100, "parts": [{"number": "BLR-11", "condition": "missing"}]},
+      {"serial": "FA-3307", "model": "Faema E61", "owner": "workshop", "condition": "opened",
+        "resale": 300, "parts": [
+          {"number": "GR-61", "condition": "broken", "pieces": [{"number": "VLV-4"}]},
+          {"number": "PMP-A"}]}],
+    "booked": [{
+      "repair": {"id": "Conti", "serial": "FA-7702", "model": "Faema E61", "year": 1968,
+        "needs": ["boiler"], "warranty": false, "price": 900},
+      "parts": [{"part": {"number": "BLR-11"}, "from": "FA-2210"}]}]
+  }
+  `.replace("FITS", fits)
+
 fn with_file(contents: Str, scene: fn()) {
   scenarios.run(main, autostart: false, files: [("in", contents)], scene)
 }
@@ -220,6 +272,54 @@ test "a job that would make another wait is only booked along with it" with scen
   })
 }
 
+test "a donor is shelved once, and the next sheet finds its parts in the spares" with scenarios {
+  with_file(half_stripped, () => {
+    expect printed_by(`in --shelve "fa 1042"`) == """
+      Shelved from FA-1042
+        #2 GR-61 (group head): good
+        #3 PMP-A (pump): broken
+
+      """
+
+    expect printed_by("in") == """
+      Dismantling list
+        none
+
+      From the spares
+        #1 PMP-A (pump) -> Villa
+        #2 GR-61 > #2 CAM-61 (cam) -> Villa
+
+      Repairs that get all their parts
+        Villa, Faema E61 1968, worth €200.00
+
+      Still waiting
+        Greco, Faema E61 1968, worth €550.00
+          it would take breaking up FA-5566 (€1400.00), which isn't justified
+
+      """
+
+    expect error_from("in --shelve FA-1042", 1) == "donors: there's no donor FA-1042\n"
+    expect error_from("in --shelve FA-5566", 1)
+      == "donors: donor FA-5566 is complete, so it can't be shelved\n"
+  })
+}
+
+test "a part booked out of a shelved donor is still listed, and can be returned" with scenarios {
+  with_file(bare_frame, () => {
+    expect printed_by("in --shelve FA-2210") == "Shelved from FA-2210\n  none\n"
+    expect error_from("in --shelve FA-3307 --book-all", 2).contains("can't be mixed")
+    expect printed_by("in --shelve FA-3307") == """
+      Shelved from FA-3307
+        #1 GR-61 (group head): broken
+        #2 PMP-A (pump): good
+
+      """
+
+    expect printed_by("in --booked") == "Booked out\n  Conti: BLR-11 (boiler) from FA-2210\n"
+    expect printed_by("in --return Conti") == "Back in the spares\n  #3 BLR-11 (boiler): good\n"
+  })
+}
+
 test "a refusal exits with 1, even if nothing could be saved" with scenarios {
   (arguments, message) = each(
     ("--book Ferri --book Neri", "there's no repair Neri"),
@@ -230,6 +330,8 @@ test "a refusal exits with 1, even if nothing could be saved" with scenarios {
       "--return Greco --broken CAM-61",
       "the repair has too few parts numbered CAM-61 to mark as broken",
     ),
+    ("--shelve FA-104", "there's no donor FA-104"),
+    ("--shelve FA-6120", "donor fa 6120 is a customer's machine, so it can't be shelved"),
   )
 
   is_full = each(false, true)
@@ -256,15 +358,27 @@ test "a wrong mix of options, or no real file to save, exits with 2" with scenar
     "--return Greco",
     "absent --book-all",
     ". --book-all",
+    "in --shelve FA-1042 --shelve FA-1042",
+    "in --shelve FA-1042 --book Greco",
+    "in --shelve FA-1042 --book-all",
+    "in --shelve FA-1042 --return Greco",
+    "in --shelve FA-1042 --booked",
+    "in --shelve FA-1042 --broken GR-61",
+    "in --shelve",
+    "--shelve FA-1042",
+    "- --shelve FA-1042",
+    "absent --shelve FA-1042",
+    ". --shelve FA-1042",
   )
 
   with_file(shop, () => expect error_from(arguments, 2) != "")
 }
 
 test "a failed save exits with 3" with scenarios {
+  arguments = each("in --book-all", "in --shelve FA-1042")
   with_file(shop, () => {
     main_host().edit_disk(disk => disk.free_bytes = 0)
-    expect error_from("in --book-all", 3).starts_with("donors: the save failed")
+    expect error_from(arguments, 3).starts_with("donors: the save failed")
   })
 }
 
@@ -283,7 +397,7 @@ test "listing changes nothing, and deleting a booked entry frees no part" with s
 }
 
 test "a crash or a failing disk leaves the old file or the new one" with scenarios {
-  arguments = each("in --book Conti", "in --return Greco --broken GR-61")
+  arguments = each("in --book Conti", "in --return Greco --broken GR-61", "in --shelve FA-5566")
   with_file(shop, () => {
     _ = printed_by("in --book Greco")
     check_all_or_nothing(arguments)
@@ -295,5 +409,14 @@ test "two runs at once take turns, so neither's change is lost" with scenarios {
   with_file(shop, () => {
     _ = printed_by("in --book Greco")
     check_concurrent("in --book Conti", second)
+  })
+}
+
+test "a shelving takes turns with another run, even one that wants the same parts" with scenarios {
+  second =
+    each("in --shelve FA-1042", "in --shelve FA-5566", "in --book Ferri", "in --return Greco")
+  with_file(shop, () => {
+    _ = printed_by("in --book Greco")
+    check_concurrent("in --shelve FA-1042", second)
   })
 }

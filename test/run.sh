@@ -39,6 +39,24 @@ test "$(grep -- '-> R' booking)" = "$(grep -- '-> R298$' sheet)"
 test "$(grep -c '^  R2[0-9][0-9]: ' booked)" = 100
 "$PROGRAM" large.json --return R298 --broken G | grep -qx '  #1 G (group): broken'
 
+# A donor with 20,000 group heads, half of them missing, is shelved from among 300 others.
+awk 'BEGIN {
+  printf "{\"catalog\": [{\"number\": \"G\", \"kind\": \"group\", \"fits\": []}], \"repairs\": [], \"donors\": ["
+  for (i = 0; i <= 300; i++) {
+    printf "%s{\"serial\": \"D%d\", \"model\": \"E61\", \"owner\": \"workshop\",", i ? "," : "", i
+    printf "\"condition\": \"opened\", \"resale\": 0, \"parts\": ["
+    for (j = 0; j < (i == 150 ? 20000 : 16); j++) {
+      printf "%s{\"number\": \"G\", \"condition\": \"%s\"}", j ? "," : "", j % 2 ? "missing" : "good"
+    }
+    printf "]}"
+  }
+  print "]}"
+}' > floor.json
+"$PROGRAM" floor.json --shelve d-150 > shelved
+test "$(grep -c ' G (group): good$' shelved)" = 10000
+test "$(grep -c '"serial"' floor.json)" = 300
+"$PROGRAM" floor.json --shelve D151 | tail -n 1 | grep -qx '  #10008 G (group): good'
+
 # Standard input isn't a real file, whatever it's called and wherever it comes from.
 cp "$examples/officina.json" shop.json
 code=0
