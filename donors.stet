@@ -91,6 +91,10 @@ pub fn take_back(shop: Workshop, id: Str, broken: [Text] = []) -> Return fails M
 // removes the donor. Serials are compared by their letters and digits. It's refused if no donor has
 // this one, or if the donor is complete or a customer's.
 pub fn shelve(shop: Workshop, serial: Str) -> Shelving fails Mistake | Refusal {
+  claim if succeeds { rules.is_shelved(shop, result.after, serial) }
+  claim if succeeds { rules.keeps_every_part(shop, result.after) }
+  claim if succeeds { rules.keeps_protected_machines(shop, result.after) }
+
   booking.shelve(shop, serial)
 }
 

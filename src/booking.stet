@@ -3,7 +3,10 @@
 import ./plan { Plan }
 import ./planner { make_plan, usual_limit }
 import ./queue { serving_order }
-import ./rules { count_among, count_held, count_in, count_in_workshop, finishes, keeps_every_part }
+import ./rules {
+  count_among, count_held, count_in, count_in_workshop, finishes, has_serial, is_protected,
+  is_shelved, keeps_every_part, keeps_protected_machines,
+}
 import ./stock { Location, belongs_to_customer }
 import ./workshop { BookedPart, BookedRepair, Name, Part, Workshop, serial_key }
 
@@ -211,6 +214,16 @@ fn mark_broken(edit parts: List<Part>, number: Str) {
 }
 
 pub fn shelve(workshop: Workshop, serial: Str) -> Shelving {
+  claim if succeeds { is_shelved(workshop, result.after, serial) }
+  claim if succeeds { keeps_every_part(workshop, result.after) }
+  claim if succeeds { keeps_protected_machines(workshop, result.after) }
+
+  // It's only refused if no donor has the serial, or one that has is complete or a customer's.
+  claim if fails Refusal(_) {
+    not workshop.donors.any(donor => has_serial(donor, serial))
+      or workshop.donors.any(donor => has_serial(donor, serial) and is_protected(donor, workshop))
+  }
+
   workshop.validate()
   key = serial_key(serial)
   at = workshop.donors.find_where(donor => serial_key(donor.serial) == key)
@@ -222,6 +235,10 @@ pub fn shelve(workshop: Workshop, serial: Str) -> Shelving {
   if donor.condition is :complete { fail Refusal.still_complete(donor.serial) }
 
   parts = donor.parts.filter(part => part.condition is not :missing)
+  prove every number: Text {
+    count_among(parts, number) == count_among(donor.parts, number)
+  }
+
   spares = List.filled_by(parts.size, moved => workshop.spares.size + moved)
   var after = copy workshop
   _ = after.donors.remove(at)

@@ -154,3 +154,31 @@ pub spec fn finishes(workshop: Workshop, plan: Plan, id: Str) -> Bool {
     repair.id == id and plan.outcomes.get(at) is some(:finished(_))
   }
 }
+
+// Rule 11: a donor with this serial is gone, and its parts that were there follow the spares, each
+// exactly as it was. Nothing else has changed.
+pub spec fn is_shelved(before: Workshop, after: Workshop, serial: Str) -> Bool {
+  after.catalog == before.catalog
+    and after.repairs == before.repairs
+    and after.booked == before.booked
+    and any at, donor in before.donors {
+      has_serial(donor, serial)
+        and after.donors == before.donors[..at] + before.donors[at + 1..]
+        and after.spares == before.spares + donor.parts.filter(part => part.condition != :missing)
+    }
+}
+
+pub spec fn has_serial(donor: Donor, serial: Str) -> Bool {
+  serial_key(donor.serial) == serial_key(serial)
+}
+
+// Rules 3 and 6: every customer's machine and every complete one is still there, untouched.
+pub spec fn keeps_protected_machines(before: Workshop, after: Workshop) -> Bool {
+  every donor in before.donors {
+    if is_protected(donor, before) { after.donors.has(donor) }
+  }
+}
+
+pub spec fn is_protected(donor: Donor, workshop: Workshop) -> Bool {
+  donor.condition == :complete or is_a_customers(donor, workshop)
+}
