@@ -1,23 +1,26 @@
 # Donor machines for espresso repairs
 
-Decides which old espresso machines to strip, and which waiting repairs get their parts. It's a library with a small command, which prints the dismantling list, each part's destination, and the jobs still waiting with the reason for each. It also books those parts out, and takes them back.
+Decides which old espresso machines to strip, and which waiting repairs get their parts. It's a library with a small command, which prints the dismantling list, each part's destination, and the jobs still waiting with the reason for each. It also books those parts out, takes them back, and shelves what's left of an opened donor.
 
     stet build
     tmp/main examples/officina.json
 
 That prints [examples/officina.txt](examples/officina.txt). With no file, it reads standard input. It exits with 1 for a mistake in the workshop, 2 for a wrong option or an unreadable file, and 3 if output was lost.
 
-## Booking parts out
+## Booking and shelving parts
 | Command | What it does |
 |-|-|
 | `FILE --book ID` | Books out the parts that the sheet gives this repair, and prints what to pull. It may be repeated |
 | `FILE --book-all` | The same, for every repair that gets all its parts |
 | `FILE --return ID` | Puts a booked repair back at the end of `repairs`, and its parts at the end of `spares`. Each `--broken NUMBER` marks one more of them as broken |
+| `FILE --shelve SERIAL` | Moves what's left of an opened donor to the end of `spares`, and removes the donor |
 | `FILE --booked` | Lists the parts that are booked out, and changes nothing |
 
 Booking marks each part `missing` where it was, opens its donor, and moves the repair to `booked`. It's refused if the next sheet would leave waiting a job that this one finishes, and the message names those jobs, so that you can book them too. Once a job is done you may delete its entry, which frees no part.
 
-Booking and returning save FILE, indented, and print only after that. A refusal exits with 1 and leaves FILE untouched, and a failed save exits with 3. Mixing these options exits with 2, and so does booking or returning without a real FILE.
+Shelving moves each part that isn't `missing`, even a broken one, with its pieces just as they are. Parts that were booked out of that donor stay booked. It's refused if no donor has the serial, compared by letters and digits, or if the donor is complete or a customer's.
+
+Booking, returning and shelving save FILE, indented, and print only after that. A refusal exits with 1 and leaves FILE untouched, and a failed save exits with 3. Mixing these options exits with 2, and so does giving `--return` or `--shelve` twice, or booking, returning or shelving without a real FILE.
 
 ## What you enter
 One JSON file, like [examples/officina.json](examples/officina.json). Amounts are euros, with up to two decimals.
@@ -64,9 +67,14 @@ fn book_and_return(json: Str) {
   returned = donors.take_back(booking.after, "Greco", ["GR-61"])  // That part came back broken.
   for line in donors.render_return(returned).lines() { Console.print(line) }
 }
+
+fn make_room(json: Str) {
+  shelving = donors.shelve(donors.read(json), "FA-1042")
+  for line in donors.render_shelving(shelving).lines() { Console.print(line) }
+}
 ```
 
-`plan.outcomes` has each repair's parts or its reason to wait, and `donors.render(shop, plan)` gives the sheet. `make_plan`, `book` and `book_all` take `exhaustive_up_to` to change the 14. Booking and returning touch no file: keep the workshop in the result's `after`. They fail with a `Refusal`, or a `Mistake` in the workshop.
+`plan.outcomes` has each repair's parts or its reason to wait, and `donors.render(shop, plan)` gives the sheet. `make_plan`, `book` and `book_all` take `exhaustive_up_to` to change the 14. Booking, returning and shelving touch no file: keep the workshop in the result's `after`. They fail with a `Refusal`, or a `Mistake` in the workshop.
 
 ## What's proved, checked and tested
 The numbers are those of the rules in [NOTES.md](NOTES.md). Each proof covers the calls that return. That the planner finishes, and never panics, is only tested.
@@ -92,9 +100,16 @@ The first two hold for both ways of searching. They rest on two checks on every 
 **Booking and returning.** Code that refused everything would pass these claims too, so that fair bookings and returns go through is only tested.
 - It's proved that they leave as many parts of each number as there were, counting pieces, over the spares, the donors and the booked repairs together (8). That the right parts go to the right repair, and what's marked `broken` or `opened`, are only tested.
 - Rule 9 is checked on every `--book` that leaves a finished job behind, by making the next plan. It's proved that a booking only succeeds if that plan finishes every job that the first one did, apart from those named. That the named ones are booked, and that `--book-all` leaves none behind, are only tested.
-- The new text is read back before every save, and it's proved to be refused unless it opens as the new workshop. It's also proved that the command only writes through Stet's all-or-nothing update, and prints a booking or a return only once that has succeeded. It's only tested that this text is what's saved, that the rest of the file stays as it was written, and that a refusal, a crash or a second run at the same time does it no harm (10).
+- The new text is read back before every save, and it's proved to be refused unless it opens as the new workshop. It's also proved that the command only writes through Stet's all-or-nothing update, and prints a booking, a return or a shelving only once that has succeeded. It's only tested that this text is what's saved, that the rest of the file stays as it was written, and that a refusal, a crash or a second run at the same time does it no harm (10).
 
 Bookings are compared with a model on the 2,860 workshops below, and 1,200 of those go through runs of bookings and returns.
+
+**Shelving** is saved in the same way, and these are proved of the new workshop:
+- A donor with that serial is gone, and its parts that weren't missing follow the spares in order, each exactly as it was, with its pieces. Nothing else changes (11), and there are as many parts of each number as before (8).
+- Every customer's machine and every complete one is still there, untouched (3 and 6).
+- A `Refusal` only comes if no donor has the serial, or that donor is complete or a customer's.
+
+It's only tested that a valid workshop isn't rejected as a `Mistake`, and that the printed serial and positions are right. On 1,200 workshops, shelving is compared with a model, and tested to leave the same jobs finished.
 
 **Only tested,** against a slow model on 2,860 drawn workshops: which jobs are finished, rules 5, 6 and 7 for the whole plan, that no other free part would spare an assembly, and every reason for waiting. Each printed sheet is read back and compared with its plan. Of those workshops:
 - 2,800 have up to 12 repairs, 9 donors and three models. On these it's also tested that no allowed choice gains more than the one found by trying every combination, and that no group of machines is broken up at a loss unless a warranty job needs it.
@@ -102,4 +117,4 @@ Bookings are compared with a model on the 2,860 workshops below, and 1,200 of th
 
 On another 210 workshops of 15 to 40 donors, in which each part has just one source, it's tested that no group is broken up at a loss.
 
-Reading the file and the exit codes are tested by examples. One script plans and books 300 repairs with 100 donors, and another runs the example above from a separate project.
+Reading the file and the exit codes are tested by examples. One script plans and books 300 repairs with 100 donors and shelves 10,000 parts, and another runs the example above from a separate project.

@@ -1,5 +1,5 @@
 #!/bin/sh
-# Adds the library to another project, and plans and books the example from there.
+# Adds the library to another project, and plans, books and shelves the example from there.
 set -eu
 project=$(cd "$(dirname "$0")/.." && pwd)
 
@@ -16,6 +16,7 @@ const example: [u8] = embed "officina.json"
 fn main() {
   print_destinations(example.utf8_lossy())
   book_and_return(example.utf8_lossy())
+  make_room(example.utf8_lossy())
 }
 END
 cp "$project/examples/officina.json" src
@@ -27,4 +28,6 @@ Greco gets a group head from FA-5566
 Conti gets a boiler from FA-5566
 Back in the spares
   #2 GR-61 (group head): broken
+Shelved from FA-1042
+  #2 GR-61 (group head): good
 END
