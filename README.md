@@ -77,7 +77,7 @@ fn make_room(json: Str) {
 `plan.outcomes` has each repair's parts or its reason to wait, and `donors.render(shop, plan)` gives the sheet. `make_plan`, `book` and `book_all` take `exhaustive_up_to` to change the 14. Booking, returning and shelving touch no file: keep the workshop in the result's `after`. They fail with a `Refusal`, or a `Mistake` in the workshop.
 
 ## What's proved, checked and tested
-The numbers are those of the rules in [NOTES.md](NOTES.md). Each proof covers the calls that return. That the planner finishes, and never panics, is only tested.
+The numbers are those of the rules in [NOTES.md](NOTES.md). Each proof covers the calls that return. That the planner finishes, and never panics, is only tested. A program that left every job waiting, or refused every workshop, would also pass the proofs. So it's only tested that jobs do get finished, and that valid workshops, bookings and returns are accepted.
 
 **Checked on every call, by a proved check.** Before a plan is returned, it's checked against what was entered, and the program panics if the check fails. It's proved that no plan skips the check, and that a plan passes exactly when it keeps these rules, which [src/rules.stet](src/rules.stet) states apart from the check's code:
 - No part is used twice, or along with an assembly that it's in (1).
@@ -86,30 +86,29 @@ The numbers are those of the rules in [NOTES.md](NOTES.md). Each proof covers th
 - Each repair gets a part for every need, or gets nothing (4).
 - No part is from a complete machine while a spare or an opened donor has a free one that fits (7).
 
-A plan that finished nothing would pass, and so would refusing every workshop. That jobs do get finished is only tested.
+**Which machines are broken up.** The rules below are proved, whether or not every combination is tried. But the proofs trust the code that works out what a job is worth and which jobs a set of donors would finish, and that code is only tested.
+- The chosen machines finish every warranty job that would be finished with no paying jobs (5). That the paying jobs are correctly left out for this comparison is only tested.
+- Each chosen machine is worth less than the finished repairs that would wait without it (6). One repair can count toward several machines, so it's only tested that they also pay as a group.
+- If a waiting job's reason is that certain donors aren't justified or are ruled out, then breaking those up too would finish it. It's only tested that they really are unjustified or ruled out, and that each reason is given to the right repair.
 
-**Proved, relying on the planner's own account of which jobs a set of donors would finish.** That account, and each job's worth, are only tested.
-- The chosen machines finish every job that the plan for the warranty jobs alone does, and with no paying jobs that plan is the one chosen (5). Setting the warranty jobs apart for it is only tested.
-- Each chosen machine is worth less than the finished repairs that would wait without it (6). That lets one repair count toward several machines, so that they also pay as a group is only tested.
-- If a job's reason is that certain donors aren't justified or are ruled out, then breaking those up too would finish it. Which of the two it says, and putting each reason with the right repair, are only tested.
+That the plan then finishes just those jobs, and leaves the other machines whole, is checked on every call. That check is only tested.
 
-The first two hold for both ways of searching. They rest on two checks on every call: that the search starts from a choice that keeps them, and that the parts are then handed out as chosen.
+**Order and lists.** It's proved that the serving order has each repair once, with the warranty jobs first. The order within each group, and that parts are handed out in that order, are only tested. It's also proved that `plan.transfers()` lists just the plan's parts, each with its repair and need.
 
-**Proved outright.** The serving order has each repair once, with the warranty jobs ahead of all the others. `plan.transfers()` lists just the plan's parts, each with its repair and need.
-
-**Booking and returning.** Code that refused everything would pass these claims too, so that fair bookings and returns go through is only tested.
-- It's proved that they leave as many parts of each number as there were, counting pieces, over the spares, the donors and the booked repairs together (8). That the right parts go to the right repair, and what's marked `broken` or `opened`, are only tested.
-- Rule 9 is checked on every `--book` that leaves a finished job behind, by making the next plan. It's proved that a booking only succeeds if that plan finishes every job that the first one did, apart from those named. That the named ones are booked, and that `--book-all` leaves none behind, are only tested.
-- The new text is read back before every save, and it's proved to be refused unless it opens as the new workshop. It's also proved that the command only writes through Stet's all-or-nothing update, and prints a booking, a return or a shelving only once that has succeeded. It's only tested that this text is what's saved, that the rest of the file stays as it was written, and that a refusal, a crash or a second run at the same time does it no harm (10).
+**Booking and returning.**
+- It's proved that they leave as many parts of each number as there were, over the spares, the donors and the booked repairs together (8). Pieces count too, unless their assembly is `missing`. It's only tested that the right parts go to the right repair, that no repair is lost, and that the right things are marked `broken` or `opened`.
+- That no other job is made to wait (9) is checked on every `--book`, by making the next plan. It's proved that a booking only succeeds if that plan finishes every job that the first one did, apart from those that you named. It's only tested that the named ones are booked, and that `--book-all` books every finished job.
 
 Bookings are compared with a model on the 2,860 workshops below, and 1,200 of those go through runs of bookings and returns.
 
-**Shelving** is saved in the same way, and these are proved of the new workshop:
-- A donor with that serial is gone, and its parts that weren't missing follow the spares in order, each exactly as it was, with its pieces. Nothing else changes (11), and there are as many parts of each number as before (8).
+**Shelving.** These are proved of the new workshop:
+- A donor with that serial is gone, and its parts that weren't missing follow the spares in order, each exactly as it was, with its pieces. Nothing else changes (11), and there are as many parts of each number as before (8). A `missing` assembly's pieces aren't counted: they're deleted with the donor, even if they're marked `good`.
 - Every customer's machine and every complete one is still there, untouched (3 and 6).
 - A `Refusal` only comes if no donor has the serial, or that donor is complete or a customer's.
 
-It's only tested that a valid workshop isn't rejected as a `Mistake`, and that the printed serial and positions are right. On 1,200 workshops, shelving is compared with a model, and tested to leave the same jobs finished.
+It's only tested that the printed serial and positions are right. On 1,200 workshops, shelving is compared with a model, and tested to leave the same jobs finished.
+
+**Saving (10).** The new text is read back before every save, and it's proved to be refused unless it opens as the new workshop. It's also proved that the command only writes through Stet's all-or-nothing update, and prints a booking, a return or a shelving only once that has succeeded. It's only tested that the checked text is what's saved, that the rest of the file stays as it was written, and that a refusal, a crash or a second run at the same time does the file no harm.
 
 **Only tested,** against a slow model on 2,860 drawn workshops: which jobs are finished, rules 5, 6 and 7 for the whole plan, that no other free part would spare an assembly, and every reason for waiting. Each printed sheet is read back and compared with its plan. Of those workshops:
 - 2,800 have up to 12 repairs, 9 donors and three models. On these it's also tested that no allowed choice gains more than the one found by trying every combination, and that no group of machines is broken up at a loss unless a warranty job needs it.
