@@ -1,7 +1,7 @@
 # Notes
 
 ## Open questions about the spec
-- **Should a customer's opened machine be shelved?** The ticket only refuses an unknown serial or a complete donor. But shelving would put a customer's parts among the spares, for any repair to take, so here it's refused under rule 3. If the machine has become the workshop's, set its `owner`, and delete any repair that has its serial, booked or not.
+None.
 
 ## Rules that must always hold
 1. No physical part is sent to two repairs, and no piece is sent anywhere if its assembly is.
@@ -42,7 +42,7 @@
 - A booked repair isn't on the sheet, and gets no more parts, even if its needs are edited. Deleting its entry frees no part.
 - Returning puts a repair at the end of `repairs` and its parts at the end of `spares`, and changes no donor. Each `--broken` marks the earliest of its parts with that number that's still good, and never a piece. It's refused if the repair isn't booked, or has too few such parts.
 - Shelving moves each of a donor's parts that isn't `missing` to the end of `spares`, in the order entered and as it was written. Broken ones move too, and an assembly keeps all its pieces, even missing ones. The donor's entry goes even if nothing was left. Its missing parts go with it, and so do their pieces, however those are marked.
-- Shelving is refused if no donor has that serial, or if the donor is complete or a customer's, even one with no parts left.
+- Shelving is refused if no donor has that serial, or if the donor is complete or a customer's, even one with no parts left. If the machine has become the workshop's, set its `owner`, and delete any repair that has its serial, booked or not.
 - Parts that were booked out of a shelved donor stay booked, and can still be returned.
 - The list of booked parts gives each one's kind from the catalog, and the serial that its donor had when it was booked.
 - A saved file keeps the order of its fields, and its numbers as they were written. Booking no repairs still saves it.
