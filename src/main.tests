@@ -420,3 +420,32 @@ test "a shelving takes turns with another run, even one that wants the same part
     check_concurrent("in --shelve FA-1042", second)
   })
 }
+
+const lever_shop = `
+  {
+    "catalog": [{"number": "LVR-2", "kind": "lever",
+      "fits": [{"model": "Gaggia Orione", "from": 1961, "to": 1974}]}],
+    "repairs": [{"id": "Marino", "serial": "GO-118", "model": "Gaggia Orione", "year": 1968,
+      "needs": ["lever"], "warranty": false, "price": 400}],
+    "donors": [{"serial": "GO-007", "model": "Gaggia Orione", "owner": "workshop",
+      "condition": "complete", "resale": 3.200, "parts": [{"number": "LVR-2"}]}]
+  }
+  `
+
+test "an amount written the Italian way is refused, and not read as a thousandth of itself"
+    with scenarios {
+  arguments = each("in", "in --book Marino", "in --book-all")
+  with_file(lever_shop, () => {
+    expect error_from(arguments, 1)
+      == "donors: \"donors[0].resale\": must have at most 2 digits after the point\n"
+  })
+}
+
+test "a booked repair's price written the Italian way is refused too, even in quotes"
+    with scenarios {
+  arguments = each("in --booked", "in --return Conti", "in --shelve FA-2210")
+  with_file(bare_frame.replace("900", `"1.900"`), () => {
+    expect error_from(arguments, 1)
+      == "donors: \"booked[0].repair.price\": must have at most 2 digits after the point\n"
+  })
+}
