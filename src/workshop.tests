@@ -1,3 +1,6 @@
+import random
+import ./booking { book_all }
+import ./drawn { random_workshop }
 import ./samples { booked, complete, entry, job, opened, part, shop }
 
 const sample = `
@@ -30,6 +33,49 @@ test "a field that's wrong, misspelled or left out is refused" {
   )
 
   expect read(sample.replace(before, after)) fails json.Error { .. }
+}
+
+// The path to each amount in an encoded workshop. They're the numbers that have a point, so this
+// will also find a field that's added later.
+fn amount_paths(node: json.Node, path: [Text]) -> List<List<Text>> {
+  var found = List<List<Text>>()
+  match node.value() {
+    :number(written) => if written.contains(".") { found.push(copy path) }
+    :list(items) => for at, item in items.list() { found += amount_paths(item, path + ["{at}"]) }
+    :object(members) => for member in members {
+      found += amount_paths(member.value, path + ["{member.name}"])
+    }
+    else => {}
+  }
+
+  found
+}
+
+test "any amount is read as it's written, and is refused by name if it has over two decimals" {
+  seed = each(0..100)
+  drawn = random_workshop(seed)
+  var rng = random.new(seed)
+  file = json.parse(json.encode_deep(each(drawn, book_all(drawn).after))).tree()
+  for path in amount_paths(file.root(), []) {
+    var marked = copy file
+    _ = marked.put_at(path.map(step => step[..]), json.from_text("AMOUNT"))
+    for places in 0..=5 {
+      // Most digits are zeros, which can be dropped without changing the number.
+      whole = rng.below(20)
+      decimals = List.filled_by(places, _ => "{if rng.chance(0.7) { 0 } else { 7 }}").join("")
+      digits = if places == 0 { "{whole}" } else { "{whole}.{decimals}" }
+      written = if rng.chance(0.5) { digits } else { json.quote(digits) }
+      source = marked.json().replace(`"AMOUNT"`, written)
+      outcome = json.encode_deep(read(source)) catch e { "{e}" }
+      if places > 2 {
+        expect outcome.ends_with(
+          path[path.size - 1] + `": must have at most 2 digits after the point`
+        )
+      } else {
+        expect outcome == marked.json().replace(`"AMOUNT"`, "{whole}.{decimals.pad_end(2, '0')}")
+      }
+    }
+  }
 }
 
 test "nothing may be entered twice" {
