@@ -15,6 +15,7 @@ None.
 9. Booking some jobs never makes another that the sheet finished wait.
 10. The file is saved whole or not at all, and still opens. A refusal leaves it untouched.
 11. Shelving never changes the condition of a part or a piece.
+12. No amount that's written with more than two decimals is used.
 
 ## Other rules
 - A donor is a customer's if its `owner` says so, or if any repair, booked or not, has its serial. It's skipped, and listed on the sheet. That holds even if a warranty job could use it and it's only in for a paying repair: rule 3 comes before rule 5.
@@ -32,7 +33,8 @@ None.
 - A job isn't passed over to finish two lesser ones, even if they're worth more together.
 - A machine that a warranty job justifies is broken up even if finishing that job takes a spare from a paying job that's worth more.
 - Two repairs on the same machine are separate jobs. A repair that needs no parts counts as finished, and one that needs a kind that isn't in the catalog waits.
-- A workshop is refused if it has an unknown field, a negative amount, amounts too large to add up, a part that isn't in the catalog, a complete donor with a missing part, or the same part number, repair id or donor serial twice. Booked repairs' ids and parts count too, but their amounts don't.
+- A workshop is refused if it has an unknown field, a negative amount, amounts too large to add up, a part that isn't in the catalog, a complete donor with a missing part, or the same part number, repair id or donor serial twice. Booked repairs' ids and parts count too, but their amounts aren't added up.
+- An amount's decimals are the digits between its point and any exponent. So `3.2e3` is €3,200, and `3.200e3` is refused.
 - A waiting job's reason names one set of complete donors that has what it lacks, which may not be the cheapest. It says whether breaking those up would finish this job but gain nothing, would finish it at a gain but is ruled out by rule 5 or 6, or would supply a job that waits ahead of it instead.
 - On the sheet, `#2` is the second part in the list where it was entered, and `>` goes down into an assembly.
 - Booking takes the very parts that the sheet gives those repairs. Each is marked `missing` where it was, with its pieces, and a complete donor that gives one becomes `opened`. The repairs move to the end of `booked`, in serving order.

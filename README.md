@@ -23,7 +23,7 @@ Shelving moves each part that isn't `missing`, even a broken one, with its piece
 Booking, returning and shelving save FILE, indented, and print only after that. A refusal exits with 1 and leaves FILE untouched, and a failed save exits with 3. Mixing these options exits with 2, and so does giving `--return` or `--shelve` twice, or booking, returning or shelving without a real FILE.
 
 ## What you enter
-One JSON file, like [examples/officina.json](examples/officina.json). Amounts are euros, with up to two decimals.
+One JSON file, like [examples/officina.json](examples/officina.json). Amounts are euros, with up to two decimals, as in `3200` or `3200.50`. One with more, such as `3.200`, is refused by its field's name, even in quotes or in a booked repair.
 
 | List | Each entry has |
 |-|-|
@@ -116,4 +116,4 @@ It's only tested that the printed serial and positions are right. On 1,200 works
 
 On another 210 workshops of 15 to 40 donors, in which each part has just one source, it's tested that no group is broken up at a loss.
 
-Reading the file and the exit codes are tested by examples. One script plans and books 300 repairs with 100 donors and shelves 10,000 parts, and another runs the example above from a separate project.
+That an amount with over two decimals is refused (12) is tested on every amount of 100 drawn workshops. The rest of reading the file, and the exit codes, are tested by examples. One script plans and books 300 repairs with 100 donors and shelves 10,000 parts, and another runs the example above from a separate project.

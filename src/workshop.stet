@@ -87,8 +87,34 @@ pub Mistake is Shown {
 // Reads a workshop from JSON. A misspelled field is refused, since it might have been a condition.
 pub fn read(source: [u8]) -> Workshop {
   workshop = json.decode_strict<Workshop>(source)
+  check_amounts(json.parse_with(source, json.Options { keep_deeper_raw: true }).root())
   workshop.validate()
   workshop
+}
+
+// Decoding drops extra decimals if they're zeros, but 3.200 is how an Italian writes 3,200. So each
+// amount is also looked at as it was written.
+fn check_amounts(file: json.Node) {
+  for repair in file.at("repairs").items() { check_repair_amounts(repair) }
+  for entry in file.at("booked").as_list() else json.no_items {
+    check_repair_amounts(entry.at("repair"))
+  }
+
+  for donor in file.at("donors").as_list() else json.no_items { check_decimals(donor.at("resale")) }
+}
+
+fn check_repair_amounts(repair: json.Node) {
+  check_decimals(repair.at("price"))
+  if repair.at("promise").has_value() { check_decimals(repair.at("promise").at("worth")) }
+}
+
+const digits = ascii_set("0123456789")
+
+fn check_decimals(amount: json.Node) {
+  written = amount.as_text() else amount.as_written()
+  if written.cut('.') is (_, some(decimals)) and decimals.skip(0, digits) > Euros.places {
+    fail amount.error("must have at most {Euros.places} digits after the point")
+  }
 }
 
 // The parts of the donor at this position, or the spares if it's none.

@@ -35,6 +35,13 @@ test "a field that's wrong, misspelled or left out is refused" {
   expect read(sample.replace(before, after)) fails json.Error { .. }
 }
 
+test "the digits that count are those after the point, however the amount is spelled" {
+  refused = each("3.200", "3.200e3", "0.000", `"3.20\u0030"`)
+  expect read(sample.replace("300", refused)) fails json.Error { path: "donors[0].resale", .. }
+  accepted = each("3200", "3200.00", `"3200.0"`, "3.2e3", "3.20E+003")
+  expect read(sample.replace("300", accepted)).donors[0].resale == 3200
+}
+
 // The path to each amount in an encoded workshop. They're the numbers that have a point, so this
 // will also find a field that's added later.
 fn amount_paths(node: json.Node, path: [Text]) -> List<List<Text>> {
