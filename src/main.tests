@@ -449,3 +449,69 @@ test "a booked repair's price written the Italian way is refused too, even in qu
       == "donors: \"booked[0].repair.price\": must have at most 2 digits after the point\n"
   })
 }
+
+// Villa's cam was booked out of a donor that has since turned out to be a customer's.
+const not_ours = `
+  {
+    "catalog": [
+      {"number": "CAM-61", "kind": "cam", FITS},
+      {"number": "PMP-A", "kind": "pump", FITS},
+      {"number": "BLR-11", "kind": "boiler", FITS}],
+    "repairs": [],
+    "spares": [{"number": "PMP-A", "condition": "missing"}],
+    "donors": [
+      {"serial": "fa 1042", "model": "Faema E61", "owner": "customer", "condition": "opened",
+        "resale": 250, "parts": [{"number": "CAM-61", "condition": "missing"}]},
+      {"serial": "FA-5566", "model": "Faema E61", "owner": "workshop", "condition": "opened",
+        "resale": 1400, "parts": [{"number": "BLR-11", "condition": "missing"}]}],
+    "booked": [
+      {"repair": {"id": "Villa", "serial": "FA-9004", "model": "Faema E61", "year": 1968,
+          "needs": ["pump", "cam"], "warranty": false, "price": 700},
+        "parts": [{"part": {"number": "PMP-A"}}, {"part": {"number": "CAM-61"}, "from": "FA-1042"}]},
+      {"repair": {"id": "Conti", "serial": "FA-7702", "model": "Faema E61", "year": 1968,
+          "needs": ["boiler"], "warranty": false, "price": 900},
+        "parts": [{"part": {"number": "BLR-11"}, "from": "FA-5566"}]}]
+  }
+  `.replace("FITS", fits)
+
+// The cam's donor is no longer entered, but that machine is in for repair.
+const in_for_repair = `
+  {
+    "catalog": [
+      {"number": "CAM-61", "kind": "cam", FITS},
+      {"number": "PMP-A", "kind": "pump", FITS},
+      {"number": "BLR-11", "kind": "boiler", FITS}],
+    "repairs": [{"id": "Greco", "serial": "fa1042", "model": "Faema E61", "year": 1968,
+      "needs": ["boiler"], "warranty": false, "price": 550}],
+    "booked": [{
+      "repair": {"id": "Villa", "serial": "FA-9004", "model": "Faema E61", "year": 1968,
+        "needs": ["cam"], "warranty": false, "price": 700},
+      "parts": [{"part": {"number": "CAM-61"}, "from": "FA-1042"}]}]
+  }
+  `.replace("FITS", fits)
+
+test "a return that has a customer's part is refused, even if it's broken" with scenarios {
+  arguments = each("in --return Villa", "in --return Villa --broken CAM-61")
+  with_file(each(not_ours, in_for_repair), () => {
+    expect error_from(arguments, 1)
+      == "donors: a customer's parts can't go to the spares: CAM-61 from FA-1042\n"
+  })
+}
+
+test "a customer's part doesn't stop another repair from being returned" with scenarios {
+  with_file(not_ours, () => {
+    expect printed_by("in --return Conti") == "Back in the spares\n  #2 BLR-11 (boiler): good\n"
+  })
+}
+
+test "the return goes through once that part, or its `from`, is deleted" with scenarios {
+  (deleted, cam_line) = each(
+    (`, {"part": {"number": "CAM-61"}, "from": "FA-1042"}`, ""),
+    (`, "from": "FA-1042"`, "  #3 CAM-61 (cam): good\n"),
+  )
+
+  with_file(not_ours.replace(deleted, ""), () => {
+    expect printed_by("in --return Villa")
+      == "Back in the spares\n  #2 PMP-A (pump): good\n{cam_line}"
+  })
+}
