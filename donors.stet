@@ -83,6 +83,7 @@ pub fn book_all(shop: Workshop, exhaustive_up_to: Int = planner.usual_limit) -> 
 // It's refused if the repair isn't booked, or has too few such parts.
 pub fn take_back(shop: Workshop, id: Str, broken: [Text] = []) -> Return fails Mistake | Refusal {
   claim if succeeds { rules.keeps_every_part(shop, result.after) }
+  claim if succeeds { rules.leaves_customers_parts(shop, result.after) }
 
   booking.take_back(shop, id, broken)
 }
@@ -94,6 +95,7 @@ pub fn shelve(shop: Workshop, serial: Str) -> Shelving fails Mistake | Refusal {
   claim if succeeds { rules.is_shelved(shop, result.after, serial) }
   claim if succeeds { rules.keeps_every_part(shop, result.after) }
   claim if succeeds { rules.keeps_protected_machines(shop, result.after) }
+  claim if succeeds { rules.leaves_customers_parts(shop, result.after) }
 
   booking.shelve(shop, serial)
 }

@@ -5,7 +5,7 @@ import ./planner { make_plan, usual_limit }
 import ./queue { serving_order }
 import ./rules {
   count_among, count_held, count_in, count_in_workshop, finishes, has_serial, is_protected,
-  is_shelved, keeps_every_part, keeps_protected_machines,
+  is_shelved, keeps_every_part, keeps_protected_machines, leaves_customers_parts,
 }
 import ./stock { Location, belongs_to_customer }
 import ./workshop { BookedPart, BookedRepair, Name, Part, Workshop, serial_key }
@@ -186,6 +186,7 @@ fn as_missing(part: Part) -> Part {
 
 pub fn take_back(workshop: Workshop, id: Str, broken: [Text] = []) -> Return {
   claim if succeeds { keeps_every_part(workshop, result.after) }
+  claim if succeeds { leaves_customers_parts(workshop, result.after) }
 
   workshop.validate()
   at = workshop.booked.find_where(entry => entry.repair.id == id) else fail Refusal.not_booked(id)
@@ -217,6 +218,7 @@ pub fn shelve(workshop: Workshop, serial: Str) -> Shelving {
   claim if succeeds { is_shelved(workshop, result.after, serial) }
   claim if succeeds { keeps_every_part(workshop, result.after) }
   claim if succeeds { keeps_protected_machines(workshop, result.after) }
+  claim if succeeds { leaves_customers_parts(workshop, result.after) }
 
   // It's only refused if no donor has the serial, or one that has is complete or a customer's.
   claim if fails Refusal(_) {

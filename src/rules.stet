@@ -3,7 +3,9 @@
 // a claim of its own. So a slip in a helper can't change what's claimed.
 import ./plan { Outcome, Plan }
 import ./stock { Location }
-import ./workshop { BookedPart, CatalogEntry, Donor, Part, Repair, Workshop, serial_key }
+import ./workshop {
+  BookedPart, BookedRepair, CatalogEntry, Donor, Part, Repair, Workshop, serial_key,
+}
 
 pub spec fn keeps_the_rules(workshop: Workshop, plan: Plan) -> Bool {
   plan.outcomes.size == workshop.repairs.size
@@ -181,4 +183,28 @@ pub spec fn keeps_protected_machines(before: Workshop, after: Workshop) -> Bool 
 
 pub spec fn is_protected(donor: Donor, workshop: Workshop) -> Bool {
   donor.condition == :complete or is_a_customers(donor, workshop)
+}
+
+// Rule 3, when parts move to the spares: a customer's machine stays as it is, and so does a booked
+// repair that holds a part of one. Since no part is copied (rule 8), none of theirs becomes a
+// spare.
+pub spec fn leaves_customers_parts(before: Workshop, after: Workshop) -> Bool {
+  (every donor in before.donors {
+    if is_a_customers(donor, before) { after.donors.has(donor) }
+  })
+    and every entry in before.booked {
+      if holds_a_customers_part(entry, before) { after.booked.has(entry) }
+    }
+}
+
+pub spec fn holds_a_customers_part(entry: BookedRepair, workshop: Workshop) -> Bool {
+  any held in entry.parts {
+    held.from is some(serial) and is_a_customers_serial(serial, workshop)
+  }
+}
+
+spec fn is_a_customers_serial(serial: Str, workshop: Workshop) -> Bool {
+  (any donor in workshop.donors { donor.owner == :customer and has_serial(donor, serial) })
+    or (any repair in workshop.repairs { serial_key(repair.serial) == serial_key(serial) })
+    or any entry in workshop.booked { serial_key(entry.repair.serial) == serial_key(serial) }
 }
