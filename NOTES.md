@@ -6,7 +6,7 @@ None.
 ## Rules that must always hold
 1. No physical part is sent to two repairs, and no piece is sent anywhere if its assembly is.
 2. A repair only gets parts that are there, that work, and that fit its machine's model and year.
-3. Nothing is taken from a customer's machine.
+3. Nothing is taken from a customer's machine, and neither shelving nor a return puts a part of one among the spares.
 4. Nothing is taken for a job that would still be missing a part.
 5. A warranty job never waits because of a paying job: if it would be finished with no paying jobs in the shop, it's finished.
 6. A complete machine is broken up only if the repairs that this adds are worth more than it is. Those are the finished repairs that would wait if just that machine were kept whole.
@@ -43,6 +43,7 @@ None.
 - Booking one job may open a machine that only pays along with others, so rule 6 is about the whole sheet. The other jobs are still finished by the next sheet, but nothing holds their parts until they're booked.
 - A booked repair isn't on the sheet, and gets no more parts, even if its needs are edited. Deleting its entry frees no part.
 - Returning puts a repair at the end of `repairs` and its parts at the end of `spares`, and changes no donor. Each `--broken` marks the earliest of its parts with that number that's still good, and never a piece. It's refused if the repair isn't booked, or has too few such parts.
+- A return that's refused under rule 3 names every part that's a customer's, in the order booked. A part from the very machine that's being repaired is one too.
 - Shelving moves each of a donor's parts that isn't `missing` to the end of `spares`, in the order entered and as it was written. Broken ones move too, and an assembly keeps all its pieces, even missing ones. The donor's entry goes even if nothing was left. Its missing parts go with it, and so do their pieces, however those are marked.
 - Shelving is refused if no donor has that serial, or if the donor is complete or a customer's, even one with no parts left. If the machine has become the workshop's, set its `owner`, and delete any repair that has its serial, booked or not.
 - Parts that were booked out of a shelved donor stay booked, and can still be returned.

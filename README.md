@@ -18,6 +18,8 @@ That prints [examples/officina.txt](examples/officina.txt). With no file, it rea
 
 Booking marks each part `missing` where it was, opens its donor, and moves the repair to `booked`. It's refused if the next sheet would leave waiting a job that this one finishes, and the message names those jobs, so that you can book them too. Once a job is done you may delete its entry, which frees no part.
 
+A return is refused as a whole if any of its parts, even a broken one, is `from` a machine that's now a customer's: a donor with that serial is marked as one, or a repair, booked or not, has that serial. The message gives each such part and its serial. To go on, put the part back on its machine and delete it from the booked entry, or delete its `from` if it really is yours. A machine that's no longer in the file, as a donor or a repair, can't be recognized.
+
 Shelving moves each part that isn't `missing`, even a broken one, with its pieces just as they are. Parts that were booked out of that donor stay booked. It's refused if no donor has the serial, compared by letters and digits, or if the donor is complete or a customer's.
 
 Booking, returning and shelving save FILE, indented, and print only after that. A refusal exits with 1 and leaves FILE untouched, and a failed save exits with 3. Mixing these options exits with 2, and so does giving `--return` or `--shelve` twice, or booking, returning or shelving without a real FILE.
@@ -97,6 +99,7 @@ That the plan then finishes just those jobs, and leaves the other machines whole
 
 **Booking and returning.**
 - It's proved that they leave as many parts of each number as there were, over the spares, the donors and the booked repairs together (8). Pieces count too, unless their assembly is `missing`. It's only tested that the right parts go to the right repair, that no repair is lost, and that the right things are marked `broken` or `opened`.
+- It's proved that a repair is never returned while it holds a part that's `from` a customer's machine, that a return leaves customers' machines untouched (3), and that it's only refused for a customer's part if it has one. It's only tested that the message names the right parts, and that booking records the right `from`.
 - That no other job is made to wait (9) is checked on every `--book`, by making the next plan. It's proved that a booking only succeeds if that plan finishes every job that the first one did, apart from those that you named. It's only tested that the named ones are booked, and that `--book-all` books every finished job.
 
 Bookings are compared with a model on the 2,860 workshops below, and 1,200 of those go through runs of bookings and returns.

@@ -41,6 +41,7 @@ pub type Booking = booking.Booking
 pub type Return = booking.Return
 pub type Shelving = booking.Shelving
 pub type Refusal = booking.Refusal
+pub type CustomersPart = booking.CustomersPart
 
 // Reads a workshop from JSON. A misspelled field is refused, since it might have been a condition.
 pub fn read(source: [u8]) -> Workshop fails json.Error | Mistake { workshop.read(source) }
@@ -80,7 +81,8 @@ pub fn book_all(shop: Workshop, exhaustive_up_to: Int = planner.usual_limit) -> 
 
 // Puts a booked repair back at the end of the repairs, and its parts at the end of the spares. Each
 // number in `broken` marks one more of those parts as broken, earliest first, but not its pieces.
-// It's refused if the repair isn't booked, or has too few such parts.
+// It's refused if the repair isn't booked, has too few such parts, or has one from a machine that's
+// now a customer's.
 pub fn take_back(shop: Workshop, id: Str, broken: [Text] = []) -> Return fails Mistake | Refusal {
   claim if succeeds { rules.keeps_every_part(shop, result.after) }
   claim if succeeds { rules.leaves_customers_parts(shop, result.after) }

@@ -4,10 +4,11 @@ import ./plan { Plan }
 import ./planner { make_plan, usual_limit }
 import ./queue { serving_order }
 import ./rules {
-  count_among, count_held, count_in, count_in_workshop, finishes, has_serial, is_protected,
-  is_shelved, keeps_every_part, keeps_protected_machines, leaves_customers_parts,
+  count_among, count_held, count_in, count_in_workshop, finishes, has_serial,
+  holds_a_customers_part, is_protected, is_shelved, keeps_every_part, keeps_protected_machines,
+  leaves_customers_parts,
 }
-import ./stock { Location, belongs_to_customer }
+import ./stock { Location, belongs_to_customer, is_customers_serial }
 import ./workshop { BookedPart, BookedRepair, Name, Part, Workshop, serial_key }
 
 // `plan` is the one from before the booking, and `repairs` has the positions that the booked
@@ -20,6 +21,9 @@ pub data Return { after: Workshop, spares: List<Int> }
 // `serial` is the donor's, as it was entered, and `spares` has its parts' new positions.
 pub data Shelving { after: Workshop, serial: Name, spares: List<Int> }
 
+// A booked part whose donor has turned out to be a customer's. `from` is as the booking has it.
+pub data CustomersPart { number: Name, from: Name }
+
 pub type Refusal =
   | unknown_repair(Text)
   | still_waiting(Text)
@@ -27,6 +31,7 @@ pub type Refusal =
   | would_wait(List<Name>)  // These are finished now, but the next plan would leave them waiting.
   | not_booked(Text)
   | too_few_parts(Text)  // This number was given as broken more often than the repair has it.
+  | customers_parts(List<CustomersPart>)
   | unknown_donor(Text)
   | customers_machine(Text)
   | still_complete(Text)
@@ -40,6 +45,10 @@ pub Refusal is Shown {
       :would_wait(ids) => "these would then have to wait, so book them too: {ids.join(", ")}"
       :not_booked(id) => "repair {id} isn't booked"
       :too_few_parts(number) => "the repair has too few parts numbered {number} to mark as broken"
+      :customers_parts(parts) => {
+        listed = parts.map(part => "{part.number} from {part.from}").join(", ")
+        "a customer's parts can't go to the spares: {listed}"
+      }
       :unknown_donor(serial) => "there's no donor {serial}"
       :customers_machine(serial) => "donor {serial} is a customer's machine, so it can't be shelved"
       :still_complete(serial) => "donor {serial} is complete, so it can't be shelved"
@@ -187,9 +196,17 @@ fn as_missing(part: Part) -> Part {
 pub fn take_back(workshop: Workshop, id: Str, broken: [Text] = []) -> Return {
   claim if succeeds { keeps_every_part(workshop, result.after) }
   claim if succeeds { leaves_customers_parts(workshop, result.after) }
+  claim if fails Refusal(:customers_parts(_)) {
+    workshop.booked.any(entry => entry.repair.id == id and holds_a_customers_part(entry, workshop))
+  }
 
   workshop.validate()
   at = workshop.booked.find_where(entry => entry.repair.id == id) else fail Refusal.not_booked(id)
+
+  // Rule 3: even a broken part may have good pieces, which another repair could then take.
+  theirs = customers_parts(workshop.booked[at], workshop)
+  if not theirs.is_empty() { fail Refusal.customers_parts(theirs) }
+
   var after = copy workshop
   entry = after.booked.remove(at)
   var parts = entry.parts.map(held => held.part)
@@ -202,6 +219,19 @@ pub fn take_back(workshop: Workshop, id: Str, broken: [Text] = []) -> Return {
   // The repair's amounts count toward the total again, which may now be too large.
   after.validate()
   Return { after, spares }
+}
+
+fn customers_parts(entry: BookedRepair, workshop: Workshop) -> List<CustomersPart> {
+  claim result.is_empty() != holds_a_customers_part(entry, workshop)
+
+  var theirs = List<CustomersPart>()
+  for held in entry.parts {
+    if held.from is some(from) and is_customers_serial(from, workshop) {
+      theirs.push(CustomersPart { number: held.part.number, from })
+    }
+  }
+
+  theirs
 }
 
 fn mark_broken(edit parts: List<Part>, number: Str) {

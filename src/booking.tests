@@ -152,6 +152,24 @@ test "a return is refused if the repair isn't booked, or has too few such parts"
   expect take_back(workshop, "B", ["cam"]) fails Refusal.too_few_parts("cam")
 }
 
+test "a return names each part from a customer's machine, however it's known to be one" {
+  var returning = booked("B", [part("pump"), part("boiler"), part("cam"), part("valve")])
+  for at, from in ["s-r", "SR0", "S.R"] { returning.parts[at].from = Name(from) }
+  workshop = each(
+    shop(donors: [Donor { ..opened("SR", []), owner: :customer }], booked_out: [returning]),
+    shop([job("R", 1, [])], donors: [opened("SR", [])], booked_out: [returning]),
+    shop(booked_out: [returning, booked("R", [])]),
+    shop(booked_out: [
+      BookedRepair { ..returning, repair: Repair { ..returning.repair, serial: "sr" } },
+    ]),
+  )
+
+  expect take_back(workshop, "B") fails Refusal.customers_parts([
+    CustomersPart { number: "pump", from: "s-r" },
+    CustomersPart { number: "cam", from: "S.R" },
+  ])
+}
+
 test "a return is refused if the amounts would then be too large" {
   huge: Amount = 90_000_000_000_000_000
   var workshop = book_all(shop([job("first", huge, [])])).after

@@ -110,8 +110,17 @@ fn is_sound(part: Part) -> Bool { part.condition is :good and part.pieces.all(is
 
 // A machine that's in for repair is a customer's, even if it was entered as the workshop's too.
 pub fn belongs_to_customer(donor: Donor, workshop: Workshop) -> Bool {
-  key = serial_key(donor.serial)
-  donor.owner is :customer
-    or workshop.repairs.any(repair => serial_key(repair.serial) == key)
+  donor.owner is :customer or is_in_for_repair(serial_key(donor.serial), workshop)
+}
+
+// The same for a machine that's only known by its serial, and may no longer be among the donors.
+pub fn is_customers_serial(serial: Str, workshop: Workshop) -> Bool {
+  key = serial_key(serial)
+  workshop.donors.any(donor => donor.owner is :customer and serial_key(donor.serial) == key)
+    or is_in_for_repair(key, workshop)
+}
+
+fn is_in_for_repair(key: Str, workshop: Workshop) -> Bool {
+  workshop.repairs.any(repair => serial_key(repair.serial) == key)
     or workshop.booked.any(entry => serial_key(entry.repair.serial) == key)
 }
