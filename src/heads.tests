@@ -1,0 +1,83 @@
+// Workshops in which nearly every group head is wanted, whole or for its cam and valve. The search
+// for parts has the most ways to go wrong there, so each test's time limit is part of the test.
+import ./booking { Refusal, book }
+import ./plan { Plan }
+import ./planner { make_plan }
+import ./samples { job, opened, part }
+import ./workshop { CatalogEntry, Euros, ModelYears, Name, Repair, Workshop }
+
+const kinds: List<Name> = ["head", "cam", "valve"]
+
+fn to_number(digits: Str) -> Int { digits.to_int() else panic("the test gives a number") }
+
+// A job is written as its machine, its needs' initials and its price, as in `8:cv:500`.
+fn written_job(at: Int, written: Str) -> (Int, Repair) {
+  [machine, initials, price] = written.split(':').list() else panic("a job has three fields")
+  needs = initials.bytes.filter_map(initial => kinds.first_where(kind => kind[0] == initial))
+  (to_number(machine), job("R{at}", Euros.units(100 * to_number(price)), needs))
+}
+
+fn waiting_in(plan: Plan) -> List<Int> {
+  List.filled_by(plan.outcomes.size, at => at).filter(at => plan.outcomes[at] is :waiting(_))
+}
+
+const model_count = 12
+
+fn entry_for(number: Name, kind: Name, models: [Int]) -> CatalogEntry {
+  fits = models.map(model => ModelYears { model: "M{model % model_count}", from: 1960, to: 1989 })
+  CatalogEntry { number, kind, fits }
+}
+
+// Each model's head also fits the next model. The even models share a cam and a valve, and so do
+// the odd ones. Each donor is opened, and has two heads.
+fn ring_of_models(jobs: Str, donor_models: [Int]) -> Workshop {
+  var catalog = List.filled_by(model_count, at => entry_for("G{at}", "head", [at, at + 1]))
+  for kind in kinds[1..] {
+    for family in 0..2 {
+      models = List.filled_by(model_count / 2, at => 2 * at + family)
+      catalog.push(entry_for("{kind}{family}", kind, models))
+    }
+  }
+
+  var workshop = Workshop { catalog, repairs: [] }
+  for at, written in jobs.words().list() {
+    (model, repair) = written_job(at, written)
+    workshop.repairs.push(Repair { ..repair, model: "M{model}" })
+  }
+
+  for at, model in donor_models {
+    head = part("G{model}", [part("cam{model % 2}"), part("valve{model % 2}")])
+    workshop.donors.push(opened("D{at}", [head, head], resale: 100))
+  }
+
+  workshop
+}
+
+const jobs_of_twelve_models = `
+  8:c:550 1:cv:750 0:h:800 10:c:200 7:v:750 11:c:350 3:c:400 8:cv:500 8:c:850 8:c:550 9:vc:700
+  9:v:650 2:h:600 1:ch:750 10:cv:550 9:hc:400 10:h:100 6:v:300 6:c:100 0:hc:250 0:vh:150 8:h:350
+  11:c:450 1:v:400 4:h:300 3:v:350 0:ch:400 3:vh:600 3:v:250 11:cv:450 10:h:600 6:v:350 4:v:250
+  6:c:750 7:v:600 6:h:350 5:cv:200 5:c:150 7:v:450 7:v:600 2:h:800 0:vc:550 0:c:450 5:h:400
+  11:hv:250 4:c:100 2:h:450 6:v:500 4:cv:700 7:h:250 11:v:200 10:h:250 3:h:150 4:v:600 11:c:250
+  10:cv:650 1:vc:550 1:vc:300 8:hv:800 3:h:750 11:h:700 7:v:150 3:c:650 5:ch:500 8:hv:400 3:v:400
+  7:ch:250 6:h:500 11:vc:700 9:ch:450 1:hv:550 2:c:600 2:ch:250 5:h:150 8:h:750 0:v:700 11:h:600
+  3:v:500 11:v:100 10:hc:500 1:hc:300 7:vh:600 5:hv:600 3:v:450 3:c:350 5:v:250 4:vh:450 7:v:350
+  1:ch:250 3:vc:100 4:v:150 11:h:450 11:h:300 0:c:450 9:h:400 11:ch:450 1:vh:500 4:h:200 5:ch:600
+  1:h:850 3:h:700 2:c:500 10:c:850 10:cv:600 5:c:300 0:vh:450 7:hv:650 3:h:750 5:v:450 8:vh:350
+  0:c:750 4:h:550 10:c:850 10:cv:650 7:v:700 0:hv:500 8:c:500 0:h:650 2:h:100 7:c:550 7:ch:450
+  0:v:150 11:h:150 2:vh:800 3:vh:150 2:h:450 0:v:250 10:c:150 9:c:850 0:v:600
+  `
+
+test "130 repairs and 40 opened donors of twelve models don't take minutes" {
+  set_time_limit(30s)
+  workshop = ring_of_models(jobs_of_twelve_models, [
+    5, 6, 0, 1, 3, 2, 3, 4, 7, 2, 7, 6, 9, 8, 4, 0, 1, 8, 6, 11, 10, 11, 10, 2, 5, 8, 5, 3, 11, 8,
+    10, 11, 5, 2, 11, 8, 8, 0, 8, 0,
+  ])
+
+  expect waiting_in(make_plan(workshop)) == [
+    3, 16, 18, 19, 20, 21, 24, 25, 28, 35, 36, 37, 44, 45, 49, 50, 51, 52, 57, 61, 64, 65, 66, 72,
+    73, 78, 80, 85, 87, 88, 89, 92, 94, 97, 109, 118, 121, 122, 124, 127,
+  ]
+  expect book(workshop, ["R64"]) fails Refusal.still_waiting("R64")
+}
