@@ -1,6 +1,9 @@
 // Workshops in which nearly every group head is wanted, whole or for its cam and valve. The search
 // for parts has the most ways to go wrong there, so each test's time limit is part of the test.
+import graph { Network }
+import random
 import ./booking { Refusal, book }
+import ./model
 import ./plan { Plan }
 import ./planner { make_plan }
 import ./samples { job, opened, part }
@@ -21,10 +24,39 @@ fn waiting_in(plan: Plan) -> List<Int> {
   List.filled_by(plan.outcomes.size, at => at).filter(at => plan.outcomes[at] is :waiting(_))
 }
 
+// The jobs that wait, if each is finished when it `can_share` the parts with those ahead.
+fn waiting_in_turn(workshop: Workshop, can_share: fn([Repair]) -> Bool) -> List<Int> {
+  var finished = List<Repair>(), waiting = List<Int>()
+  for at in model.order(workshop) {
+    finished.push(workshop.repairs[at])
+    if can_share(finished) { continue }
+    _ = finished.pop()
+    waiting.push(at)
+  }
+
+  waiting.sorted()
+}
+
+fn need_count(repairs: [Repair], kind: Str) -> Int {
+  repairs.sum(repair => repair.needs.count(need => need == kind))
+}
+
+// The most pairs that can be made, with `left[a]` of each a and `right[b]` of each b. A link
+// (a, b, most) allows that many of one pair.
+fn most_pairs(left: [Int], right: [Int], links: [(Int, Int, Int)]) -> Int {
+  (source, sink) = (left.size + right.size, left.size + right.size + 1)
+  edges = List.filled_by(left.size, a => (source, a, left[a]))
+    + links.map(((a, b, most)) => (a, left.size + b, most))
+    + List.filled_by(right.size, b => (left.size + b, sink, right[b]))
+  network = Network.from_edges(sink + 1, edges.map(((from, to, _)) => (from, to)))
+    else panic("the edges are between nodes")
+  network.max_flow(source, sink, edges.map(((_, _, most)) => u32(most))).total
+}
+
 const model_count = 12
 
 fn entry_for(number: Name, kind: Name, models: [Int]) -> CatalogEntry {
-  fits = models.map(model => ModelYears { model: "M{model % model_count}", from: 1960, to: 1989 })
+  fits = models.map(at => ModelYears { model: "M{at % model_count}", from: 1960, to: 1989 })
   CatalogEntry { number, kind, fits }
 }
 
@@ -41,12 +73,12 @@ fn ring_of_models(jobs: Str, donor_models: [Int]) -> Workshop {
 
   var workshop = Workshop { catalog, repairs: [] }
   for at, written in jobs.words().list() {
-    (model, repair) = written_job(at, written)
-    workshop.repairs.push(Repair { ..repair, model: "M{model}" })
+    (machine, repair) = written_job(at, written)
+    workshop.repairs.push(Repair { ..repair, model: "M{machine}" })
   }
 
-  for at, model in donor_models {
-    head = part("G{model}", [part("cam{model % 2}"), part("valve{model % 2}")])
+  for at, machine in donor_models {
+    head = part("G{machine}", [part("cam{machine % 2}"), part("valve{machine % 2}")])
     workshop.donors.push(opened("D{at}", [head, head], resale: 100))
   }
 
@@ -80,4 +112,38 @@ test "130 repairs and 40 opened donors of twelve models don't take minutes" {
     73, 78, 80, 85, 87, 88, 89, 92, 94, 97, 109, 118, 121, 122, 124, 127,
   ]
   expect book(workshop, ["R64"]) fails Refusal.still_waiting("R64")
+}
+
+// A family has as many of its heads split as it needs cams or valves, whichever is more. Those
+// splits and the needs for whole heads then each have to be paired with a head.
+fn can_share_ring(repairs: [Repair], donor_models: [Int]) -> Bool {
+  by_model = List.filled_by(model_count, at => repairs.filter(repair => repair.model == "M{at}"))
+  var wanted = by_model.map(own => need_count(own, "head")), links = List<(Int, Int, Int)>()
+  for family in 0..2 {
+    related = List.filled_by(model_count / 2, at => by_model[2 * at + family]).join([])
+    wanted.push(max(need_count(related, "cam"), need_count(related, "valve")))
+  }
+
+  heads = List.filled_by(model_count, at => 2 * donor_models.count(other => other == at))
+  for at, count in heads {
+    for taker in [at, (at + 1) % model_count, model_count + at % 2] {
+      links.push((at, taker, count))
+    }
+  }
+
+  most_pairs(heads, wanted, links) == wanted.sum()
+}
+
+test "any workshop of that shape and size is planned in time, and finishes just what it can" {
+  set_time_limit(30s)
+  var rng = random.new(each(0..40))
+  needs = ["h", "c", "v", "h", "c", "v", "hc", "hv", "cv"]
+  jobs = List.filled_by(130, _ => {
+    "{rng.below(model_count)}:{needs[rng.below(needs.size)]}:{50 * rng.between(2, 17)}"
+  })
+
+  donor_models = List.filled_by(40, _ => rng.below(model_count))
+  workshop = ring_of_models(jobs.join(" "), donor_models)
+  expect waiting_in(make_plan(workshop))
+    == waiting_in_turn(workshop, repairs => can_share_ring(repairs, donor_models))
 }
