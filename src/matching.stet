@@ -2,6 +2,7 @@
 //
 // A *demand* is a list of the items that fit. Needs that the same items fit share one demand, and
 // hold one item each. An item that's held may later be swapped for another, to make room.
+import ./market { Bid, Market, Prices }
 import ./stock { Stock }
 
 pub type Matching {
@@ -13,6 +14,9 @@ pub type Matching {
   changes: List<(Int, Int?)> = [],   // Each item that changed hands and who had it, for undoing.
   visited_in: List<Int>,             // For each demand, the last search that visited it.
   search: Int = 0,
+  shortages: List<Prices> = [],  // Each of these has shown that some needs couldn't all be met.
+  dead_ends: Int = 0,            // Since this job began, or the market was last asked.
+  patience: Int,                 // How many of those it takes to ask the market.
 }
 
 // A demand that lists an item has to list every item of the same catalog entry, best first.
@@ -30,6 +34,8 @@ pub fn Matching.new(stock: Stock, demands: [List<Int>]) -> Matching {
     holders,
     is_banned,
     visited_in: List.filled(demands.size, 0),
+    // Asking takes longer the more demands there are, and most searches end sooner without it.
+    patience: 6 * demands.size,
   }
 }
 
@@ -37,6 +43,7 @@ pub fn Matching.new(stock: Stock, demands: [List<Int>]) -> Matching {
 // nothing.
 pub fn Matching.add(edit self, needs: [Int]) -> Bool {
   mark = @mark()
+  @dead_ends = 0
   if needs.all(demand => @settle([demand])) { return true }
   @undo_to(mark)
   false
@@ -106,6 +113,7 @@ fn Matching.spoiled_assemblies(self) -> Set<Int> {
 fn Matching.settle(edit self, unplaced: [Int]) -> Bool {
   if not unplaced.all(demand => @place(demand)) { return false }
   assembly = @contested_assembly() else return true
+  if @is_hopeless() { return false }
   rivals = @rivals(assembly)
   fuller = rivals.filter(other => @covers(other, assembly))
   barer = rivals.filter(other => @covers(assembly, other) and not fuller.has(other))
@@ -135,8 +143,38 @@ fn Matching.settle_without(edit self, items: [Int]) -> Bool {
 
   is_settled = @settle(evicted)
   for item in newly_banned { @is_banned[item] = false }
-  if not is_settled { @undo_to(mark) }
+  if not is_settled {
+    @undo_to(mark)
+    @dead_ends += 1
+  }
+
   is_settled
+}
+
+// Whether there are prices that show that no way of splitting the assemblies will do. This only
+// cuts off searches that would fail, so it never changes which items are found.
+fn Matching.is_hopeless(edit self) -> Bool {
+  if @shortages.any(prices => @is_short_at(prices)) { return true }
+  if @dead_ends < @patience { return false }
+  @dead_ends = 0
+
+  // Prices are whole numbers, so each need is worth enough for their rounding not to matter.
+  bids = @holders
+    .filter_map(holder => holder)
+    .group_by(demand => demand)
+    .map((_, needs) => Bid { needs, worth: 1e6 * F64(needs.size) })
+  prices = Market(@stock, @demands, item => @is_allowed(item)).prices(bids)
+  if not @is_short_at(prices) { return false }
+
+  // The same things tend to run short again, for this job and for later ones.
+  @shortages.insert(0, prices)
+  true
+}
+
+// Whether the needs that hold an item cost more than all the allowed items fetch.
+fn Matching.is_short_at(self, prices: Prices) -> Bool {
+  @holders.sum(holder => if holder is some(demand) { prices.cost(demand) } else { 0 })
+    > prices.fetched(@stock, 0, @holders.size, item => @is_allowed(item))
 }
 
 fn Matching.place(edit self, demand: Int) -> Bool {

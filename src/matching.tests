@@ -122,3 +122,31 @@ test "that holds for assemblies with the same number and different pieces too" {
   spares = List.filled_by(rng.between(2, 4), _ => part("group", irregular_pieces(edit rng, 1)))
   expect_exact(edit rng, spares, each(4, 5))
 }
+
+test "asking the market never changes which jobs are added, or the items that they get" {
+  set_time_limit(120s)
+  var shortages = 0
+  for seed in 0..1500 {
+    var rng = random.new(seed)
+    stock = Stock(shop(spares: List.filled_by(rng.between(3, 8), _ => {
+      if seed % 2 == 0 {
+        random_spare(edit rng)
+      } else {
+        part("group", irregular_pieces(edit rng, 1))
+      }
+    })))
+
+    demands = List.filled_by(6, _ => rng.sample(stock.by_entry, rng.between(1, 2)).join([]))
+    var eager = Matching(stock, demands), plain = Matching(stock, demands)
+    (eager.patience, plain.patience) = (0, Int.max_value())
+    for _ in 0..16 {
+      needs = List.filled_by(rng.between(1, 2), _ => rng.below(demands.size))
+      expect eager.add(needs) == plain.add(needs)
+      expect (seed, eager.holders) == (seed, plain.holders)
+    }
+
+    shortages += eager.shortages.size
+  }
+
+  expect shortages > 1000
+}

@@ -1,0 +1,140 @@
+// Puts a price on each demand, by working out what would be best if jobs and parts could be
+// divided. That's quick however many assemblies there are, since equal ones are counted together.
+//
+// The prices are only an estimate, but what's concluded from them is exact. Whatever they are, the
+// needs that some items can meet never cost more than those items fetch.
+import ./simplex { Program, Term }
+import ./stock { Stock }
+
+// Needs that are `worth` something if they're all met.
+pub data Bid { needs: List<Int>, worth: F64 }
+
+// An item fetches the price of the dearest demand that it fits. None is negative.
+pub type Prices { of_demands: List<Int>, of_entries: List<Int> }
+
+// This keeps sums of prices from overflowing.
+const highest_price = 1 << 32
+
+pub fn Prices.cost(self, demand: Int) -> Int { @of_demands[demand] }
+
+// What the available items from `first` up to `end` fetch. Each assembly goes whole or in pieces,
+// whichever fetches more.
+pub fn Prices.fetched(
+  self,
+  stock: Stock,
+  first: Int,
+  end: Int,
+  is_available: fn(Int) -> Bool,
+) -> Int {
+  var total = 0, at = first
+  while at < end {
+    item = stock.items[at]
+    whole = if is_available(at) { @of_entries[item.entry] } else { 0 }
+    pieces = if item.end > at + 1 { @fetched(stock, at + 1, item.end, is_available) } else { 0 }
+    total += max(whole, pieces)
+    at = item.end
+  }
+
+  total
+}
+
+// An available item and its available pieces, in the stock's order. Each has its catalog entry, and
+// how many of the others it's inside.
+type Shape = List<(Int, Int)>
+
+pub type Market {
+  stock: read Stock,
+  demands: [List<Int>],
+  is_available: List<Bool>,  // For each item.
+}
+
+// A demand that lists an item has to list every item of the same catalog entry.
+pub fn Market.new(stock: Stock, demands: [List<Int>], is_available: fn(Int) -> Bool) -> Market {
+  Market { stock, demands, is_available: List.filled_by(stock.items.size, is_available) }
+}
+
+// The prices at which these bids would share out the items. They're in the bids' units.
+pub fn Market.prices(self, bids: [Bid]) -> Prices {
+  // What each demand needs, less what it's given, can't be over 0.
+  var program = Program(), balances = List.filled(@demands.size, List<Term>())
+  for bid in bids {
+    met = Term { variable: program.add_variable(bid.worth), factor: 1.0 }
+    program.add_limit([met], 1)
+    for demand in bid.needs { balances[demand].push(met) }
+  }
+
+  takers = @takers(bids)
+  for shape, count in @lots(takers) { add_lot(shape, count, takers, edit program, edit balances) }
+  for balance in balances { program.add_limit(balance, 0) }
+
+  of_demands = program.solve().prices
+    .last_items(balances.size)
+    .map(price => price.round().to_int_clamped(0, highest_price))
+  of_entries = takers.map(demands => demands.map(demand => of_demands[demand]).max() else 0)
+  Prices { of_demands, of_entries }
+}
+
+// For each catalog entry, the demands that it fits and that have a bid.
+fn Market.takers(self, bids: [Bid]) -> List<List<Int>> {
+  var takers = List.filled(@stock.by_entry.size, List<Int>())
+  for demand in Set.of(bids.flat_map(bid => bid.needs)) {
+    for item in @demands[demand] {
+      edit demands = takers[@stock.items[item].entry]
+      if demands.last() != demand { demands.push(demand) }
+    }
+  }
+
+  takers
+}
+
+// How many there are of each shape. An assembly that can't go whole counts as its pieces.
+fn Market.lots(self, takers: [List<Int>]) -> Map<Shape, Size> {
+  var lots = Map<Shape, Size>(), at = 0
+  while at < @stock.items.size {
+    item = @stock.items[at]
+    if @is_available[at] and not takers[item.entry].is_empty() {
+      var shape = Shape()
+      @add_to_shape(at, 0, edit shape)
+      lots.get_or_insert(shape, 0) += 1
+      at = item.end
+    } else {
+      at += 1
+    }
+  }
+
+  lots
+}
+
+fn Market.add_to_shape(self, item: Int, depth: Int, edit shape: Shape) {
+  if @is_available[item] { shape.push((@stock.items[item].entry, depth)) }
+  var piece = item + 1
+  while piece < @stock.items[item].end {
+    @add_to_shape(piece, depth + Int(@is_available[item]), edit shape)
+    piece = @stock.items[piece].end
+  }
+}
+
+// Lets each item in a shape be given to its takers. A smallest piece is used up if it's given, or
+// anything around it is, and there are only `count` of each.
+fn add_lot(
+  shape: Shape,
+  count: Size,
+  takers: [List<Int>],
+  edit program: Program,
+  edit balances: [List<Term>],
+) {
+  var uses_by_depth = List<List<Term>>()
+  for at, (entry, depth) in shape {
+    uses_by_depth.truncate(depth)
+    uses_by_depth.push(takers[entry].map(demand => {
+      variable = program.add_variable(0.0)
+      balances[demand].push(Term { variable, factor: -1.0 })
+      Term { variable, factor: 1.0 }
+    }))
+
+    has_pieces = shape.get(at + 1) is some((_, next_depth)) and next_depth > depth
+    if not has_pieces {
+      program.add_limit(uses_by_depth.flat_map(uses => uses), count)
+    }
+  }
+}
