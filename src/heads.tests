@@ -6,8 +6,8 @@ import ./booking { Refusal, book }
 import ./model
 import ./plan { Plan }
 import ./planner { make_plan }
-import ./samples { job, opened, part }
-import ./workshop { CatalogEntry, Euros, ModelYears, Name, Repair, Workshop }
+import ./samples { complete, entry, job, opened, part }
+import ./workshop { CatalogEntry, Donor, Euros, ModelYears, Name, Repair, Workshop }
 
 const kinds: List<Name> = ["head", "cam", "valve"]
 
@@ -146,4 +146,63 @@ test "any workshop of that shape and size is planned in time, and finishes just 
   workshop = ring_of_models(jobs.join(" "), donor_models)
   expect waiting_in(make_plan(workshop))
     == waiting_in_turn(workshop, repairs => can_share_ring(repairs, donor_models))
+}
+
+// One model, whose cams and valves come in an edition for each decade. A donor is written as its
+// resale value and the editions in each of its heads, as in `900:11:20`. The first ten are opened.
+fn three_editions(jobs: Str, donors: Str) -> Workshop {
+  var workshop = Workshop { catalog: [entry("G", "head", 1960, 1989)], repairs: [] }
+  for kind in kinds[1..] {
+    for at in 0..3 {
+      workshop.catalog.push(entry("{kind}{at}", kind, 1960 + 10 * at, 1969 + 10 * at))
+    }
+  }
+
+  for at, written in jobs.words().list() {
+    (year, repair) = written_job(at, written)
+    workshop.repairs.push(Repair { ..repair, year })
+  }
+
+  for at, written in donors.words().list() {
+    fields = written.split(':').list()
+    heads = fields[1..].map(pair => part("G", [part("cam{pair[..1]}"), part("valve{pair[1..]}")]))
+    donor = complete("D{at}", Euros.units(100 * to_number(fields[0])), heads)
+    workshop.donors.push(Donor { ..donor, condition: if at < 10 { :opened } else { :complete } })
+  }
+
+  workshop
+}
+
+fn broken_up_in(workshop: Workshop, plan: Plan) -> List<Int> {
+  used = Set.of(plan.parts().filter_map(from => from.donor))
+  used.keys().filter(at => workshop.donors[at].condition is :complete).sorted()
+}
+
+const jobs_of_three_decades = `
+  1983:vh:100 1976:vh:650 1979:h:500 1976:hv:600 1979:h:850 1961:vhh:550 1977:h:400 1988:hc:500
+  1963:h:800 1977:h:850 1960:chh:400 1965:hv:550 1964:hh:100 1987:h:450 1979:vc:300 1973:chc:500
+  1971:vh:550 1979:vc:550 1978:h:450 1989:hh:600 1981:hv:100 1972:v:250 1964:h:800 1965:vh:500
+  1963:h:350 1964:v:750 1965:cc:850 1963:hc:650 1971:v:800 1977:h:250 1970:v:650 1978:hvh:100
+  1974:hh:550 1963:hh:450 1975:h:250 1974:hh:700 1971:vh:550 1961:c:200 1963:c:600 1962:hc:650
+  1974:c:450 1972:hvh:650 1988:h:200 1982:ch:600 1975:ch:100 1974:hh:300 1963:cc:500 1964:v:350
+  1988:hh:550 1987:cc:850 1969:h:700 1984:hh:650 1979:h:500 1973:hc:250 1977:cvc:750 1969:vch:750
+  1975:h:800 1964:hhh:100 1975:v:850 1983:h:650
+  `
+
+const donors_of_three_decades = `
+  1900:21:01 1300:20:02 1600:22:00 2700:20:22 1000:20:00 800:02:22 2100:12:00 1800:12:02
+  1300:21:11 1200:22:12 2100:02:20 2600:10:11 1500:02:02 900:11:22 1500:02:01 1000:10:10
+  1600:11:20 2200:12:11 2800:20:21 1400:20:10 1100:02:21 1900:02:22 800:00:00 1200:12:11
+  `
+
+test "60 repairs and 14 complete donors with three editions are planned in moments" {
+  workshop = three_editions(jobs_of_three_decades, donors_of_three_decades)
+  plan = make_plan(workshop)
+  expect broken_up_in(workshop, plan) == [13] and plan.is_exhaustive
+  expect waiting_in(plan) == [
+    0, 2, 3, 5, 6, 7, 10, 11, 12, 13, 14, 15, 16, 17, 18, 19, 20, 21, 23, 24, 29, 31, 32, 33, 34,
+    36, 37, 38, 40, 41, 42, 43, 44, 45, 46, 48, 51, 52, 53, 57,
+  ]
+
+  expect book(workshop, ["R41"]) fails Refusal.still_waiting("R41")
 }
