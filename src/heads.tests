@@ -7,7 +7,7 @@ import ./model
 import ./plan { Plan }
 import ./planner { make_plan }
 import ./samples { complete, entry, job, opened, part }
-import ./workshop { CatalogEntry, Donor, Euros, ModelYears, Name, Repair, Workshop }
+import ./workshop { CatalogEntry, Donor, Euros, ModelYears, Name, Part, Repair, Workshop }
 
 const kinds: List<Name> = ["head", "cam", "valve"]
 
@@ -205,4 +205,57 @@ test "60 repairs and 14 complete donors with three editions are planned in momen
   ]
 
   expect book(workshop, ["R41"]) fails Refusal.still_waiting("R41")
+}
+
+// A head that's split can meet a need for its cam and one for its valve, so each such pair saves a
+// head. Any other need takes a head of its own.
+fn can_share_editions(repairs: [Repair], heads: [Part]) -> Bool {
+  by_decade = List.filled_by(3, at => repairs.filter(repair => (repair.year - 1960) / 10 == at))
+  cams = by_decade.map(own => need_count(own, "cam"))
+  valves = by_decade.map(own => need_count(own, "valve"))
+  var links = List<(Int, Int, Int)>()
+  for at in 0..3 {
+    with_cam = heads.filter(head => head.pieces[0].number == "cam{at}")
+    if cams[at] > with_cam.size { return false }
+    if valves[at] > heads.count(head => head.pieces[1].number == "valve{at}") { return false }
+    for other in 0..3 {
+      links.push((at, other, with_cam.count(head => head.pieces[1].number == "valve{other}")))
+    }
+  }
+
+  repairs.sum(repair => repair.needs.size) - most_pairs(cams, valves, links) <= heads.size
+}
+
+// The jobs that wait if these donors are broken up, and the price of those jobs and donors.
+fn losses(workshop: Workshop, broken_up: [Int]) -> (List<Int>, Euros) {
+  heads = (workshop.donors[..10] + broken_up.map(at => workshop.donors[at])).flat_map(
+    donor => donor.parts
+  )
+  waiting = waiting_in_turn(workshop, repairs => can_share_editions(repairs, heads))
+  unearned = waiting.sum(at => workshop.repairs[at].price)
+  (waiting, unearned + broken_up.sum(at => workshop.donors[at].resale))
+}
+
+test "workshops with three editions are planned in moments, and no one machine would gain more" {
+  for seed in 0..20 {
+    var rng = random.new(seed)
+    jobs = List.filled_by(60, _ => {
+      needs = List.filled_by(1 + rng.below(5) / 2, _ => ["h", "h", "h", "c", "v"][rng.below(5)])
+      "{rng.between(1960, 1989)}:{needs.join("")}:{50 * rng.between(2, 17)}"
+    })
+
+    donors = List.filled_by(24, _ => {
+      "{100 * rng.between(6, 29)}:{rng.below(3)}{rng.below(3)}:{rng.below(3)}{rng.below(3)}"
+    })
+
+    workshop = three_editions(jobs.join(" "), donors.join(" "))
+    plan = make_plan(workshop)
+    chosen = broken_up_in(workshop, plan)
+    (waiting, lost) = losses(workshop, chosen)
+    expect (seed, waiting_in(plan), plan.is_exhaustive) == (seed, waiting, true)
+    for donor in 10..24 {
+      other = if chosen.has(donor) { chosen.filter(at => at != donor) } else { chosen + [donor] }
+      expect (seed, losses(workshop, other).1 >= lost) == (seed, true)
+    }
+  }
 }
