@@ -1,6 +1,7 @@
 // Chooses the complete donors to break up, for the greatest gain: what the finished repairs are
 // worth, less what those machines would have sold for. A choice only counts if it finishes the
 // assured warranty jobs (rule 5), and each of its machines is justified (rule 6).
+import ./outlook { Outlook }
 import ./queue { Queue }
 import ./waiting
 import ./workshop { Donor, Euros, Workshop }
@@ -126,6 +127,7 @@ type Search {
   // The complete donors that have a part for a possible job, cheapest first.
   candidates: List<Int>,
   ceiling: Euros,  // What all the possible jobs are worth.
+  outlook: Outlook,
 }
 
 fn Search.new(queue: Queue, donors: [Donor], assured: [Bool]) -> Search {
@@ -140,7 +142,8 @@ fn Search.new(queue: Queue, donors: [Donor], assured: [Bool]) -> Search {
   candidates = wanted.keys()
     .filter(at => donors[at].condition is :complete)
     .sorted_by(at => (donors[at].resale, at))
-  Search { queue, donors, assured, candidates, ceiling: possible.sum(job => job.worth) }
+  outlook = Outlook(queue, possible, donors, candidates)
+  Search { queue, donors, assured, candidates, ceiling: possible.sum(job => job.worth), outlook }
 }
 
 // Whether a choice says truly which jobs it finishes, and those include the assured ones.
@@ -177,8 +180,15 @@ fn Search.best_from(self, take start: Choice, exhaustive_up_to: Int) -> Choice {
 fn Search.try_every_set(self, chosen: [Int], rest: [Int], edit found: Findings) {
   claim if @allows_all(old found) { @allows_all(found) }
 
-  if @ceiling - @cost(chosen) < found.best().gain { return }
-  if @evaluate(chosen) is some(choice) { _ = @offer(choice, edit found) }
+  to_beat = found.best().gain
+  if @ceiling - @cost(chosen) < to_beat or not @outlook.could_reach(to_beat, chosen, rest) {
+    return
+  }
+
+  if @outlook.could_reach(to_beat, chosen, []) and @evaluate(chosen) is some(choice) {
+    _ = @offer(choice, edit found)
+  }
+
   for at, donor in rest { @try_every_set([donor] + chosen, rest[..at], edit found) }
 }
 

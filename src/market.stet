@@ -1,5 +1,6 @@
-// Puts a price on each demand, by working out what would be best if jobs and parts could be
-// divided. That's quick however many assemblies there are, since equal ones are counted together.
+// Puts a price on each demand, by working out what would be best if jobs, machines and parts
+// could be divided. That's quick however many assemblies there are, since equal ones are counted
+// together.
 //
 // The prices are only an estimate, but what's concluded from them is exact. Whatever they are, the
 // needs that some items can meet never cost more than those items fetch.
@@ -42,6 +43,10 @@ pub fn Prices.fetched(
 // how many of the others it's inside.
 type Shape = List<(Int, Int)>
 
+// The items of one shape. There are `count` of them, and one more for each of the `shares`, in so
+// far as that donor is broken up.
+data Lot { count: Size = 0, shares: List<Int> = [] }
+
 pub type Market {
   stock: read Stock,
   demands: [List<Int>],
@@ -53,18 +58,24 @@ pub fn Market.new(stock: Stock, demands: [List<Int>], is_available: fn(Int) -> B
   Market { stock, demands, is_available: List.filled_by(stock.items.size, is_available) }
 }
 
-// The prices at which these bids would share out the items. They're in the bids' units.
-pub fn Market.prices(self, bids: [Bid]) -> Prices {
+// The prices at which these bids would share out the items, in the bids' units. A donor that's in
+// `costs` only gives a share of its items for the same share of its cost.
+pub fn Market.prices(self, bids: [Bid], costs: Map<Int, F64> = Map()) -> Prices {
+  var program = Program(), shares = Map<Int, Int>()
+  for donor, cost in costs { shares[donor] = add_fraction(-cost, edit program) }
+
   // What each demand needs, less what it's given, can't be over 0.
-  var program = Program(), balances = List.filled(@demands.size, List<Term>())
+  var balances = List.filled(@demands.size, List<Term>())
   for bid in bids {
-    met = Term { variable: program.add_variable(bid.worth), factor: 1.0 }
-    program.add_limit([met], 1)
-    for demand in bid.needs { balances[demand].push(met) }
+    met = add_fraction(bid.worth, edit program)
+    for demand in bid.needs { balances[demand].push(Term { variable: met, factor: 1.0 }) }
   }
 
   takers = @takers(bids)
-  for shape, count in @lots(takers) { add_lot(shape, count, takers, edit program, edit balances) }
+  for shape, lot in @lots(takers, shares) {
+    add_lot(shape, lot, takers, edit program, edit balances)
+  }
+
   for balance in balances { program.add_limit(balance, 0) }
 
   of_demands = program.solve().prices
@@ -72,6 +83,13 @@ pub fn Market.prices(self, bids: [Bid]) -> Prices {
     .map(price => price.round().to_int_clamped(0, highest_price))
   of_entries = takers.map(demands => demands.map(demand => of_demands[demand]).max() else 0)
   Prices { of_demands, of_entries }
+}
+
+// Returns a new variable that runs from 0 to 1.
+fn add_fraction(gain: F64, edit program: Program) -> Int {
+  variable = program.add_variable(gain)
+  program.add_limit([Term { variable, factor: 1.0 }], 1)
+  variable
 }
 
 // For each catalog entry, the demands that it fits and that have a bid.
@@ -88,14 +106,20 @@ fn Market.takers(self, bids: [Bid]) -> List<List<Int>> {
 }
 
 // How many there are of each shape. An assembly that can't go whole counts as its pieces.
-fn Market.lots(self, takers: [List<Int>]) -> Map<Shape, Size> {
-  var lots = Map<Shape, Size>(), at = 0
+fn Market.lots(self, takers: [List<Int>], shares: Map<Int, Int>) -> Map<Shape, Lot> {
+  var lots = Map<Shape, Lot>(), at = 0
   while at < @stock.items.size {
     item = @stock.items[at]
     if @is_available[at] and not takers[item.entry].is_empty() {
       var shape = Shape()
       @add_to_shape(at, 0, edit shape)
-      lots.get_or_insert(shape, 0) += 1
+      edit lot = lots.get_or_insert(shape, Lot {})
+      if item.location.donor is some(donor) and shares.get(donor) is some(share) {
+        lot.shares.push(share)
+      } else {
+        lot.count += 1
+      }
+
       at = item.end
     } else {
       at += 1
@@ -115,14 +139,15 @@ fn Market.add_to_shape(self, item: Int, depth: Int, edit shape: Shape) {
 }
 
 // Lets each item in a shape be given to its takers. A smallest piece is used up if it's given, or
-// anything around it is, and there are only `count` of each.
+// anything around it is, and there's only one in each item of the lot.
 fn add_lot(
   shape: Shape,
-  count: Size,
+  lot: Lot,
   takers: [List<Int>],
   edit program: Program,
   edit balances: [List<Term>],
 ) {
+  bought = lot.shares.map(variable => Term { variable, factor: -1.0 })
   var uses_by_depth = List<List<Term>>()
   for at, (entry, depth) in shape {
     uses_by_depth.truncate(depth)
@@ -134,7 +159,7 @@ fn add_lot(
 
     has_pieces = shape.get(at + 1) is some((_, next_depth)) and next_depth > depth
     if not has_pieces {
-      program.add_limit(uses_by_depth.flat_map(uses => uses), count)
+      program.add_limit(uses_by_depth.flat_map(uses => uses) + copy bought, lot.count)
     }
   }
 }
