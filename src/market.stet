@@ -18,25 +18,16 @@ const highest_price = 1 << 32
 
 pub fn Prices.cost(self, demand: Int) -> Int { @of_demands[demand] }
 
-// What the available items from `first` up to `end` fetch. Each assembly goes whole or in pieces,
-// whichever fetches more.
-pub fn Prices.fetched(
-  self,
-  stock: Stock,
-  first: Int,
-  end: Int,
-  is_available: fn(Int) -> Bool,
-) -> Int {
-  var total = 0, at = first
-  while at < end {
-    item = stock.items[at]
-    whole = if is_available(at) { @of_entries[item.entry] } else { 0 }
-    pieces = if item.end > at + 1 { @fetched(stock, at + 1, item.end, is_available) } else { 0 }
-    total += max(whole, pieces)
-    at = item.end
+// What an item fetches whole or in pieces, whichever is more. Only what's available counts.
+pub fn Prices.fetched(self, stock: Stock, item: Int, is_available: fn(Int) -> Bool) -> Int {
+  var in_pieces = 0, piece = item + 1
+  while piece < stock.items[item].end {
+    // allow(may-not-terminate): a piece ends inside its assembly, so this goes no deeper than that.
+    in_pieces += @fetched(stock, piece, is_available)
+    piece = stock.items[piece].end
   }
 
-  total
+  max(in_pieces, if is_available(item) { @of_entries[stock.items[item].entry] } else { 0 })
 }
 
 // An available item and its available pieces, in the stock's order. Each has its catalog entry, and

@@ -14,10 +14,15 @@ pub type Matching {
   changes: List<(Int, Int?)> = [],   // Each item that changed hands and who had it, for undoing.
   visited_in: List<Int>,             // For each demand, the last search that visited it.
   search: Int = 0,
-  shortages: List<Prices> = [],  // Each of these has shown that some needs couldn't all be met.
-  dead_ends: Int = 0,            // Since this job began, or the market was last asked.
-  patience: Int,                 // How many of those it takes to ask the market.
+  earlier_searches: Int = 0,       // How many of those came before this job.
+  shortages: List<Shortage> = [],  // Those that have been met so far, latest first.
+  dead_ends: Int = 0,              // Since this job began, or the market was last asked.
+  patience: Int,                   // How many of those it takes to ask the market.
 }
+
+// Prices at which some needs cost too much. `items` has the outermost ones that could fetch
+// anything.
+data Shortage { prices: Prices, items: List<Int> }
 
 // A demand that lists an item has to list every item of the same catalog entry, best first.
 pub fn Matching.new(stock: Stock, demands: [List<Int>]) -> Matching {
@@ -35,7 +40,7 @@ pub fn Matching.new(stock: Stock, demands: [List<Int>]) -> Matching {
     is_banned,
     visited_in: List.filled(demands.size, 0),
     // Asking takes longer the more demands there are, and most searches end sooner without it.
-    patience: 6 * demands.size,
+    patience: 2 * demands.size,
   }
 }
 
@@ -43,7 +48,7 @@ pub fn Matching.new(stock: Stock, demands: [List<Int>]) -> Matching {
 // nothing.
 pub fn Matching.add(edit self, needs: [Int]) -> Bool {
   mark = @mark()
-  @dead_ends = 0
+  (@earlier_searches, @dead_ends) = (@search, 0)
   if needs.all(demand => @settle([demand])) { return true }
   @undo_to(mark)
   false
@@ -113,7 +118,7 @@ fn Matching.spoiled_assemblies(self) -> Set<Int> {
 fn Matching.settle(edit self, unplaced: [Int]) -> Bool {
   if not unplaced.all(demand => @place(demand)) { return false }
   assembly = @contested_assembly() else return true
-  if @is_hopeless() { return false }
+  if @is_hopeless(assembly) { return false }
   rivals = @rivals(assembly)
   fuller = rivals.filter(other => @covers(other, assembly))
   barer = rivals.filter(other => @covers(assembly, other) and not fuller.has(other))
@@ -153,28 +158,54 @@ fn Matching.settle_without(edit self, items: [Int]) -> Bool {
 
 // Whether there are prices that show that no way of splitting the assemblies will do. This only
 // cuts off searches that would fail, so it never changes which items are found.
-fn Matching.is_hopeless(edit self) -> Bool {
-  if @shortages.any(prices => @is_short_at(prices)) { return true }
+fn Matching.is_hopeless(edit self, assembly: Int) -> Bool {
+  // Prices at which the contested assembly fetches nothing are about some other shortage.
+  if @shortages.any(known => @fetched(known.prices, assembly) > 0 and @suffers(known)) {
+    return true
+  }
+
   if @dead_ends < @patience { return false }
   @dead_ends = 0
-
-  // Prices are whole numbers, so each need is worth enough for their rounding not to matter.
-  bids = @holders
-    .filter_map(holder => holder)
-    .group_by(demand => demand)
-    .map((_, needs) => Bid { needs, worth: 1e6 * F64(needs.size) })
-  prices = Market(@stock, @demands, item => @is_allowed(item)).prices(bids)
-  if not @is_short_at(prices) { return false }
+  suspected = @suspected_shortage()
+  if not @suffers(suspected) { return false }
 
   // The same things tend to run short again, for this job and for later ones.
-  @shortages.insert(0, prices)
+  @shortages.insert(0, suspected)
   true
 }
 
-// Whether the needs that hold an item cost more than all the allowed items fetch.
-fn Matching.is_short_at(self, prices: Prices) -> Bool {
-  @holders.sum(holder => if holder is some(demand) { prices.cost(demand) } else { 0 })
-    > prices.fetched(@stock, 0, @holders.size, item => @is_allowed(item))
+// Prices the demands that this job's search has come across.
+fn Matching.suspected_shortage(self) -> Shortage {
+  needs =
+    @holders.filter_map(holder => holder).filter(demand => @visited_in[demand] > @earlier_searches)
+
+  // Prices are whole numbers, so each need is worth enough for their rounding not to matter.
+  bids = needs
+    .group_by(demand => demand)
+    .map((_, same) => Bid { needs: same, worth: 1e6 * F64(same.size) })
+  prices = Market(@stock, @demands, item => @is_allowed(item)).prices(bids)
+  items = List.filled_by(@holders.size, item => item).filter(item => {
+    @stock.items[item].assembly is none and prices.fetched(@stock, item, _ => true) > 0
+  })
+
+  Shortage { prices, items }
+}
+
+// Whether the needs that hold an item cost more than the allowed items fetch.
+fn Matching.suffers(self, shortage: Shortage) -> Bool {
+  var balance = 0
+  for item in shortage.items {
+    balance += @fetched(shortage.prices, item)
+    for holder in @holders[item..@stock.items[item].end] {
+      if holder is some(demand) { balance -= shortage.prices.cost(demand) }
+    }
+  }
+
+  balance < 0
+}
+
+fn Matching.fetched(self, prices: Prices, item: Int) -> Int {
+  prices.fetched(@stock, item, other => @is_allowed(other))
 }
 
 fn Matching.place(edit self, demand: Int) -> Bool {

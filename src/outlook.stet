@@ -26,7 +26,7 @@ pub fn Outlook.new(queue: Queue, jobs: [Job], donors: [Donor], candidates: [Int]
 
   for at, item in queue.stock.items {
     if item.assembly is not none { continue }
-    fetched = prices.fetched(queue.stock, at, item.end, _ => true)
+    fetched = prices.fetched(queue.stock, at, _ => true)
     if item.location.donor is some(donor) and costs.has(donor) {
       profits[donor] += fetched
     } else {
