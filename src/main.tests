@@ -4,6 +4,8 @@ import server/scenarios {
   CommandResult, check_all_or_nothing, check_concurrent, main_host, read_file, run_command,
   write_file,
 }
+import ./samples { complete, entry, job, part }
+import ./workshop { Amount, Workshop }
 
 const example: [u8] = embed "../examples/officina.json"
 const example_sheet: [u8] = embed "../examples/officina.txt"
@@ -514,4 +516,62 @@ test "the return goes through once that part, or its `from`, is deleted" with sc
     expect printed_by("in --return Villa")
       == "Back in the spares\n  #2 PMP-A (pump): good\n{cam_line}"
   })
+}
+
+const pairs_of_five = [12, 13, 14, 15, 23, 24, 25, 34, 35, 45]
+
+// Each pair of five dear machines would finish a job, and fifteen cheap ones each pay for
+// themselves. All twenty have a gasket, which Ferri needs.
+fn linked_by_a_gasket() -> Workshop {
+  var linked = Workshop { catalog: [entry("GSK", "gasket")], repairs: [] }
+  for at in 1..=5 {
+    linked.catalog.push(entry("A-{at}", "rare part {at}"))
+    linked.donors.push(complete("DA-{at}", 2900, List.filled(4, part("A-{at}")) + [part("GSK")]))
+  }
+
+  for pair in pairs_of_five {
+    linked.repairs.push(job("P{pair}", 1000, ["rare part {pair / 10}", "rare part {pair % 10}"]))
+  }
+
+  for at in 1..=15 {
+    linked.catalog.push(entry("B-{at}", "part {at}"))
+    linked.repairs.push(job("Q{at}", 1000, ["part {at}"]))
+    resale: Amount = if at == 1 { 400 } else { 500 }
+    linked.donors.push(complete("DB-{at}", resale, [part("B-{at}"), part("GSK")]))
+  }
+
+  linked.repairs.push(job("Ferri", 20.50, ["gasket"]))
+  linked
+}
+
+test "five machines aren't broken up at a loss because a gasket links them to fifteen others" {
+  var pulled = "", finished = "", waiting = ""
+  for at in 1..=15 {
+    resale = if at == 1 { 400 } else { 500 }
+    pulled += "  DB-{at}, E61: BREAK UP this complete machine, worth €{resale}.00\n"
+    pulled += "    #1 B-{at} (part {at}) -> Q{at}\n"
+    if at == 1 { pulled += "    #2 GSK (gasket) -> Ferri\n" }
+    finished += "  Q{at}, E61 1970, worth €1000.00\n"
+  }
+
+  for pair in pairs_of_five {
+    named = "DA-{pair / 10} (€2900.00) and DA-{pair % 10} (€2900.00)"
+    waiting += "  P{pair}, E61 1970, worth €1000.00\n"
+    waiting += "    it would take breaking up {named}, which isn't justified\n"
+  }
+
+  expect work_sheet(json.encode_deep(linked_by_a_gasket())) == """
+    Dismantling list
+    {pulled}
+    From the spares
+      none
+
+    Repairs that get all their parts
+    {finished}  Ferri, E61 1970, worth €20.50
+
+    Still waiting
+    {waiting}
+    There were too many complete donors to try every combination of them.
+
+    """
 }
