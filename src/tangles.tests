@@ -3,7 +3,7 @@
 import random
 import ./planner { make_plan }
 import ./samples { complete, entry, job, part }
-import ./workshop { Amount, Euros, Name, Workshop }
+import ./workshop { Amount, Euros, Name, Repair, Workshop }
 
 // Machines that each have parts of their own. A job's `machines` has a bit for each that it needs.
 data Tangle { resales: List<Int>, jobs: List<TangleJob> }
@@ -25,6 +25,23 @@ fn random_tangle(edit rng: random.Rng, size: Int) -> Tangle {
   })
 
   Tangle { resales, jobs }
+}
+
+// Each two of these machines finish a job. Together they're worth about as much as all those jobs,
+// though each is worth far less than those that need it.
+fn random_knot(edit rng: random.Rng, size: Int) -> Tangle {
+  var jobs = List<TangleJob>()
+  for first in 0..size {
+    for second in 0..first {
+      jobs.push(TangleJob {
+        machines: (1 << first) | (1 << second),
+        price: 10 * rng.between(80, 120),
+      })
+    }
+  }
+
+  share = jobs.sum(each_job => each_job.price) * rng.between(90, 130) / 100 / size
+  Tangle { resales: List.filled_by(size, _ => share + rng.between(-50, 50)), jobs }
 }
 
 fn Tangle.gain(self, broken_up: Int) -> Int {
@@ -72,7 +89,11 @@ fn expect_no_waste(seed: Int, sizes: [Int]) -> Int {
   var rng = random.new(seed), workshop = Workshop { catalog: [], repairs: [] }
   tangles = sizes.map(size => random_tangle(edit rng, size))
   for tangle in tangles { tangle.add_to(edit workshop) }
+  expect_tangles_pay(seed, workshop, tangles)
+}
 
+// The tangles' machines have to be the workshop's first donors. Returns how many are broken up.
+fn expect_tangles_pay(seed: Int, workshop: Workshop, tangles: [Tangle]) -> Int {
   stripped = Set.of(make_plan(workshop).parts().filter_map(from => from.donor))
   var first = 0
   for tangle in tangles {
@@ -98,4 +119,59 @@ test "no group is broken up at a loss among many machines that depend on each ot
   set_time_limit(120s)
   counts = List.filled_by(150, seed => expect_no_waste(seed, [15 + seed % 4]))
   expect counts.count(count => count > 14) > 30
+}
+
+// Ways to link machines that don't change which of a knot's are worth breaking up.
+type Link =
+  | one_small_job     // Every machine has a gasket, and one job needs one.
+  | many_jobs         // So do ten, and some are dear or under warranty.
+  | second_sources    // Each of a knot's machines also has a part that a machine that pays has too.
+  | lesser_jobs_wait  // A knot's jobs pay more, but take spares from jobs that pay the difference.
+
+fn Link.add_to(self, edit workshop: Workshop, knotted: Int, edit rng: random.Rng) {
+  if self is :lesser_jobs_wait {
+    for at in 0..workshop.repairs.size {
+      if workshop.repairs[at].needs.size < 2 { continue }
+      (kind, difference) = (Name("spare {at}"), euros(rng.between(100, 700)))
+      workshop.catalog.push(entry(kind, kind))
+      workshop.spares.push(part(kind))
+      workshop.repairs[at].needs.push(kind)
+      workshop.repairs[at].price += difference
+      workshop.repairs.push(job("lesser {at}", difference, [kind]))
+    }
+  }
+
+  if self is :second_sources {
+    for at in 0..knotted {
+      kind = Name("shared {at}")
+      workshop.catalog.push(entry(kind, kind))
+      workshop.donors[at].parts.push(part(kind))
+      workshop.donors[rng.between(knotted, workshop.donors.size - 1)].parts.push(part(kind))
+      workshop.repairs.push(job("shared {at}", euros(rng.between(100, 3000)), [kind]))
+    }
+  }
+
+  workshop.catalog.push(entry("gasket", "gasket"))
+  for edit donor in workshop.donors { donor.parts.push(part("gasket")) }
+  workshop.repairs.push(job("gasket", 20, ["gasket"]))
+  if self is :many_jobs {
+    for at in 1..10 {
+      repair = job("gasket {at}", euros(rng.between(20, 5000)), ["gasket"])
+      workshop.repairs.push(Repair { ..repair, warranty: rng.chance(0.3) })
+    }
+  }
+}
+
+test "no group is broken up at a loss, however many machines that pay are linked to it" {
+  set_time_limit(120s)
+  (link, seed) = (each(Link.all), each(0..8))
+  var rng = random.new(seed), workshop = Workshop { catalog: [], repairs: [] }
+  knots = List.filled_by(1 + seed % 2, _ => random_knot(edit rng, rng.between(4, 7)))
+  paying = List.filled_by(15 + 3 * seed, _ => {
+    Tangle { resales: [rng.between(300, 700)], jobs: [TangleJob { machines: 1, price: 1000 }] }
+  })
+
+  for tangle in knots + paying { tangle.add_to(edit workshop) }
+  link.add_to(edit workshop, knots.sum(knot => knot.resales.size), edit rng)
+  expect expect_tangles_pay(seed, workshop, knots) >= paying.size
 }
