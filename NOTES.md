@@ -29,7 +29,7 @@ None.
 - A warranty job gets parts first, but counts toward a break-up only for its price and its promise, like any other job.
 - A part from a machine that's broken up goes to a warranty job before a paying one. So if the warranty job alone doesn't justify the machine, both wait.
 - A paying job waits, however much it pays, if breaking up a machine for it would leave a warranty job's machine unjustified. Its line on the sheet says that the machine would pay, but is ruled out. To get past that, raise what the warranty job is worth.
-- A plan may break up more than 14 linked machines at once, though not every group of them can then be tried.
+- A group of machines loses money if keeping them all whole would gain at least as much, counting any waiting job that would then get parts. It stays whole, apart from what a warranty job needs under rule 5. A plan may still break up more than 14 linked machines at once, though README.md's limit then applies.
 - A job isn't passed over to finish two lesser ones, even if they're worth more together.
 - A machine that a warranty job justifies is broken up even if finishing that job takes a spare from a paying job that's worth more.
 - Two repairs on the same machine are separate jobs. A repair that needs no parts counts as finished, and one that needs a kind that isn't in the catalog waits.

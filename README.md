@@ -44,7 +44,8 @@ Price a warranty job at what leaving it undone would cost you. At 0 it still get
 - Complete machines are chosen for the greatest gain: what the finished jobs are worth, less those machines' resale value. On a tie, they stay whole. That's done for the warranty jobs alone first, and the final choice has to finish at least those warranty jobs. It may finish more.
 - A choice is ruled out if any of its machines is worth as much as the repairs that it adds, even one that a warranty job needs. Breaking up more machines at a loss doesn't rescue such a choice.
 - If up to 14 complete donors have a wanted part, every combination is tried. With more, the choice is improved step by step, and the sheet says so. Each chosen machine still has to pay for itself, but a better choice may exist.
-- Machines can each be justified and still lose money together, so every group of the chosen ones has to pay too, unless a warranty job needs it. Where more than 14 chosen machines are linked by jobs or parts, only about 16,000 promising groups are tried, so one that doesn't pay could be missed.
+- Machines can each be justified and still lose money together, so every group of the chosen ones has to pay too, unless a warranty job needs it. If up to 14 chosen machines are linked by jobs or parts, every group of them is tried. Among more, about 16,000 promising groups are tried, and then the one that would be best to keep whole if jobs, machines and parts could be divided. That weighs any number of machines at once, and finds the losing group when the jobs don't compete for parts and each part has one source.
+- **The limit that remains.** Where more than 14 chosen machines are linked, and their jobs do compete for parts or can get them from several machines, that estimate can be wrong. A group that loses money could then still be missed. Ruling that out could take trying every group, which doubles in time with each machine.
 
 On generated workshops with 16 parts in each donor, 100 repairs and 30 donors took about a second, 300 and 100 up to 20 seconds, and 1,000 and 300 about ten minutes. The search for parts is exact, so it slows down sharply if many assemblies list different pieces and nearly all are wanted: 40 such group heads took a fifth of a second, and 80 up to ten seconds. `--book` makes two plans, so it can take twice as long.
 
@@ -117,6 +118,6 @@ It's only tested that the printed serial and positions are right. On 1,200 works
 - 2,800 have up to 12 repairs, 9 donors and three models. On these it's also tested that no allowed choice gains more than the one found by trying every combination, and that no group of machines is broken up at a loss unless a warranty job needs it.
 - 60 have 24 repairs, 28 donors and three models, but no assemblies.
 
-On another 210 workshops of 15 to 40 donors, in which each part has just one source, it's tested that no group is broken up at a loss.
+On another 210 workshops of 15 to 40 donors, in which each part has just one source, it's tested that no group is broken up at a loss. On 32 more, it's tested that a close group of up to 7 machines isn't, when it's linked to as many as 36 that pay.
 
 That an amount with over two decimals is refused (12) is tested on every amount of 100 drawn workshops. The rest of reading the file, and the exit codes, are tested by examples. One script plans and books 300 repairs with 100 donors and shelves 10,000 parts, and another runs the example above from a separate project.

@@ -1,7 +1,7 @@
 // Chooses the complete donors to break up, for the greatest gain: what the finished repairs are
 // worth, less what those machines would have sold for. A choice only counts if it finishes the
 // assured warranty jobs (rule 5), and each of its machines is justified (rule 6).
-import ./outlook { Outlook }
+import ./outlook { Outlook, shares }
 import ./queue { Queue }
 import ./waiting
 import ./workshop { Donor, Euros, Workshop }
@@ -230,6 +230,7 @@ fn Search.try_sparing_groups(self, edit found: Findings) -> Bool {
       @try_every_set(others, cluster, edit found)
     } else {
       @try_promising_sets(others, cluster, edit found)
+      if found.best().broken_up == chosen { @try_estimated_groups(cluster, edit found) }
     }
 
     if found.best().broken_up != chosen { return true }
@@ -255,6 +256,46 @@ fn Search.try_promising_sets(self, chosen: [Int], rest: [Int], edit found: Findi
 
     promising = gains.sorted_by(((_, gain)) => -gain).first_items(width).map(((set, _)) => set)
   }
+}
+
+// Tries sparing those of the cluster that the market would. It weighs them all at once, so it sees
+// a group that loses money even if sparing just some of the group would lose more.
+fn Search.try_estimated_groups(self, cluster: [Int], edit found: Findings) {
+  claim if @allows_all(old found) { @allows_all(found) }
+
+  current =
+    @evaluate(found.best().broken_up) else panic("the best choice finishes the assured jobs")
+  whole = kept_whole(@donors, current.broken_up)
+
+  // A waiting job may get the parts that a spared group's jobs leave. But the market ignores the
+  // serving order, so counting on those jobs can also mislead it.
+  for counted in [copy current.finished, @queue.jobs.map(_ => true)] {
+    share_of = shares(@queue, @donors, cluster, whole, counted, @assured)
+
+    // A machine that it would only partly break up is tried both ways.
+    for most in [0.01, 0.99] {
+      group = cluster.filter(donor => share_of[donor] < most).sorted_by(donor => share_of[donor])
+      _ = @offer(@after_sparing(current, group), edit found)
+    }
+  }
+}
+
+// Spares all of a group that the assured jobs allow, and then takes back each one that pays.
+fn Search.after_sparing(self, take start: Choice, group: [Int]) -> Choice {
+  claim if @is_evaluated(start) { @is_evaluated(result) }
+
+  var choice = start, spared = List<Int>()
+  for donor in group {
+    choice = @evaluate(without(choice.broken_up, donor)) else continue
+    spared.push(donor)
+  }
+
+  for donor in reverse spared {
+    more = @evaluate([donor] + copy choice.broken_up) else continue
+    if more.beats(choice) { choice = more }
+  }
+
+  choice
 }
 
 // The groups of donors to try adding or removing: each one, and those that a job is waiting for.

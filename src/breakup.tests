@@ -204,3 +204,57 @@ test "five machines aren't broken up at a loss because ten others are broken up 
   decision = choose(workshop, Queue(workshop), 14)
   expect decision.broken_up.sorted() == List.filled_by(10, at => at)
 }
+
+// Each two of five machines finish a €1,000 job, and a gasket links them to fifteen that pay.
+fn with_five_linked(resale: Amount) -> Workshop {
+  kinds: List<Name> = ["boiler", "group", "cam", "valve", "lever"]
+  var workshop = shop([job("gasket", 20, ["gasket"])])
+  workshop.catalog += [entry("lever", "lever"), entry("gasket", "gasket")]
+  for at, kind in kinds {
+    workshop.donors.push(complete(kind, resale, List.filled(4, part(kind)) + [part("gasket")]))
+    for other in kinds[..at] {
+      workshop.repairs.push(job("{kind} {other}", 1000, [kind, other]))
+    }
+  }
+
+  for at in 0..15 {
+    workshop.repairs.push(job("R{at}", 1000, ["pump"]))
+    workshop.donors.push(complete("D{at}", 500, [part("pump"), part("gasket")]))
+  }
+
+  workshop
+}
+
+fn of_the_five(workshop: Workshop) -> List<Int> {
+  chosen = choose(workshop, Queue(workshop), 14).broken_up.sorted()
+  expect chosen.count(donor => donor >= 5) == 15
+  chosen.filter(donor => donor < 5)
+}
+
+test "a linked group stays whole on a tie, and is broken up if it gains five cents" {
+  expect of_the_five(with_five_linked(2000)) == []
+  expect of_the_five(with_five_linked(1999.99)) == [0, 1, 2, 3, 4]
+}
+
+test "of a linked group that loses money, only what a warranty job needs is broken up" {
+  var workshop = with_five_linked(2900)
+  workshop.donors[2].parts.push(part("cam"))
+  workshop.repairs.push(under_warranty(job("W", 3000, ["cam"])))
+  expect of_the_five(workshop) == [2]
+}
+
+test "a losing group stays whole even if the market would also spare what assured jobs need" {
+  // Once there's a gasket, W1 takes both spares, and so W2 and W3 each need a machine.
+  var workshop = with_five_linked(2900)
+  workshop.repairs.push(under_warranty(job("W1", 300, ["gauge", "wand", "gasket"])))
+  kinds: List<Name> = ["gauge", "wand"]
+  for at, kind in kinds {
+    workshop.catalog.push(entry(kind, kind))
+    workshop.spares.push(part(kind))
+    workshop.repairs.push(under_warranty(job("W{2 + at}", 200, [kind])))
+    workshop.donors.push(complete(kind, 160, [part(kind)]))
+  }
+
+  expect choose(workshop, Queue(workshop), 14).broken_up.sorted()
+    == List.filled_by(17, at => 5 + at)
+}

@@ -34,8 +34,8 @@ pub fn Prices.fetched(self, stock: Stock, item: Int, is_available: fn(Int) -> Bo
 // how many of the others it's inside.
 type Shape = List<(Int, Int)>
 
-// The items of one shape. There are `count` of them, and one more for each of the `shares`, in so
-// far as that donor is broken up.
+// The items of one shape. `count` of them come free. For each of the others, `shares` has the
+// variable for how much of its donor is broken up.
 data Lot { count: Size = 0, shares: List<Int> = [] }
 
 pub type Market {
@@ -49,9 +49,13 @@ pub fn Market.new(stock: Stock, demands: [List<Int>], is_available: fn(Int) -> B
   Market { stock, demands, is_available: List.filled_by(stock.items.size, is_available) }
 }
 
-// The prices at which these bids would share out the items, in the bids' units. A donor that's in
-// `costs` only gives a share of its items for the same share of its cost.
-pub fn Market.prices(self, bids: [Bid], costs: Map<Int, F64> = Map()) -> Prices {
+// `prices` are in the bids' units. `shares` has how much of each donor it pays to break up, from 0
+// to 1.
+pub data Estimate { prices: Prices, shares: Map<Int, F64> }
+
+// Shares out the items for the greatest gain. A donor that's in `costs` only gives a share of its
+// items for the same share of its cost.
+pub fn Market.estimate(self, bids: [Bid], costs: Map<Int, F64> = Map()) -> Estimate {
   var program = Program(), shares = Map<Int, Int>()
   for donor, cost in costs { shares[donor] = add_fraction(-cost, edit program) }
 
@@ -60,6 +64,7 @@ pub fn Market.prices(self, bids: [Bid], costs: Map<Int, F64> = Map()) -> Prices 
   for bid in bids {
     met = add_fraction(bid.worth, edit program)
     for demand in bid.needs { balances[demand].push(Term { variable: met, factor: 1.0 }) }
+    @tie_to_donors(bid, met, shares, edit program)
   }
 
   takers = @takers(bids)
@@ -69,11 +74,35 @@ pub fn Market.prices(self, bids: [Bid], costs: Map<Int, F64> = Map()) -> Prices 
 
   for balance in balances { program.add_limit(balance, 0) }
 
-  of_demands = program.solve().prices
-    .last_items(balances.size)
+  solution = program.solve()
+  of_demands = solution.prices.last_items(balances.size)
     .map(price => price.round().to_int_clamped(0, highest_price))
   of_entries = takers.map(demands => demands.map(demand => of_demands[demand]).max() else 0)
-  Prices { of_demands, of_entries }
+  Estimate {
+    prices: Prices { of_demands, of_entries },
+    shares: Map.of_pairs(shares.map((donor, share) => (donor, solution.values[share]))),
+  }
+}
+
+// A quarter of a donor that has four cams would seem to give one job a whole cam. So to each bid, a
+// donor is treated as having no more of them than that bid lacks.
+fn Market.tie_to_donors(self, bid: Bid, met: Int, shares: Map<Int, Int>, edit program: Program) {
+  for demand, needs in bid.needs.group_by(demand => demand) {
+    var lacking = needs.size, offered = Map<Int, Int>()
+    for item in @demands[demand] {
+      if not @is_available[item] { continue }
+      if @share_of(item, shares) is some(share) { offered.increment(share) } else { lacking -= 1 }
+    }
+
+    if lacking <= 0 { continue }
+    terms = offered.map((variable, count) => Term { variable, factor: -F64(min(count, lacking)) })
+    program.add_limit(terms + [Term { variable: met, factor: F64(lacking) }], 0)
+  }
+}
+
+// The variable for how much of this item's donor is broken up, or none if the item comes free.
+fn Market.share_of(self, item: Int, shares: Map<Int, Int>) -> Int? {
+  shares.get(try @stock.items[item].location.donor)
 }
 
 // Returns a new variable that runs from 0 to 1.
@@ -105,12 +134,7 @@ fn Market.lots(self, takers: [List<Int>], shares: Map<Int, Int>) -> Map<Shape, L
       var shape = Shape()
       @add_to_shape(at, 0, edit shape)
       edit lot = lots.get_or_insert(shape, Lot {})
-      if item.location.donor is some(donor) and shares.get(donor) is some(share) {
-        lot.shares.push(share)
-      } else {
-        lot.count += 1
-      }
-
+      if @share_of(at, shares) is some(share) { lot.shares.push(share) } else { lot.count += 1 }
       at = item.end
     } else {
       at += 1

@@ -183,7 +183,7 @@ fn Matching.suspected_shortage(self) -> Shortage {
   bids = needs
     .group_by(demand => demand)
     .map((_, same) => Bid { needs: same, worth: 1e6 * F64(same.size) })
-  prices = Market(@stock, @demands, item => @is_allowed(item)).prices(bids)
+  prices = Market(@stock, @demands, item => @is_allowed(item)).estimate(bids).prices
   items = List.filled_by(@holders.size, item => item).filter(item => {
     @stock.items[item].assembly is none and prices.fetched(@stock, item, _ => true) > 0
   })

@@ -17,7 +17,7 @@ pub fn Outlook.new(queue: Queue, jobs: [Job], donors: [Donor], candidates: [Int]
   // With fewer choices than jobs, it's quicker to try them all. No bids make every price 0.
   bids = if candidates.size < u64(jobs.size).bit_width() { [] } else { jobs.map(bid_of) }
   costs = Map.of(candidates, donor => (donor, F64(donors[donor].resale.units)))
-  prices = Market(queue.stock, queue.demands.fitting, _ => true).prices(bids, costs)
+  prices = Market(queue.stock, queue.demands.fitting, _ => true).estimate(bids, costs).prices
 
   var base: i128 = 0, profits = donors.map(donor => -i128(donor.resale.units))
   for job in jobs {
@@ -43,4 +43,35 @@ fn bid_of(job: Job) -> Bid { Bid { needs: job.needs, worth: F64(job.worth.units)
 pub fn Outlook.could_reach(self, gain: Euros, chosen: [Int], rest: [Int]) -> Bool {
   @base + chosen.sum(donor => @profits[donor]) + rest.sum(donor => max(@profits[donor], 0))
     >= gain.units
+}
+
+// How much of each of `doubtful` it would pay to break up for the `counted` jobs, from 0 to 1. The
+// `assured` jobs are finished at any cost, and nothing comes from the donors that are `kept_whole`.
+pub fn shares(
+  queue: Queue,
+  donors: [Donor],
+  doubtful: [Int],
+  kept_whole: Set<Int>,
+  counted: [Bool],
+  assured: [Bool],
+) -> Map<Int, F64> {
+  // On a tie, machines stay whole. All of these together add less than a cent.
+  reluctance = 1.0 / F64(doubtful.size + 1)
+  costs = Map.of(doubtful, donor => (donor, F64(donors[donor].resale.units) + reluctance))
+  everything = costs.values().sum() + queue.jobs.sum(job => F64(job.worth.units))
+
+  var bids = List<Bid>()
+  for at, job in queue.jobs {
+    if assured.get(at) == true {
+      bids.push(Bid { needs: job.needs, worth: 2.0 * everything })
+    } else if counted[at] {
+      bids.push(bid_of(job))
+    }
+  }
+
+  market = Market(queue.stock, queue.demands.fitting, item => {
+    not (queue.stock.items[item].location.donor is some(donor) and kept_whole.has(donor))
+  })
+
+  market.estimate(bids, costs).shares
 }
