@@ -47,7 +47,23 @@ Price a warranty job at what leaving it undone would cost you. At 0 it still get
 - Machines can each be justified and still lose money together, so every group of the chosen ones has to pay too, unless a warranty job needs it. If up to 14 chosen machines are linked by jobs or parts, every group of them is tried. Among more, about 16,000 promising groups are tried, and then the one that would be best to keep whole if jobs, machines and parts could be divided. That weighs any number of machines at once, and finds the losing group when the jobs don't compete for parts and each part has one source.
 - **The limit that remains.** Where more than 14 chosen machines are linked, and their jobs do compete for parts or can get them from several machines, that estimate can be wrong. A group that loses money could then still be missed. Ruling that out could take trying every group, which doubles in time with each machine.
 
-On generated workshops with 16 parts in each donor, 100 repairs and 30 donors took about a second, 300 and 100 up to 20 seconds, and 1,000 and 300 about ten minutes. The search for parts is exact, so it slows down sharply if many assemblies list different pieces and nearly all are wanted: 40 such group heads took a fifth of a second, and 80 up to ten seconds. `--book` makes two plans, so it can take twice as long.
+## How long it takes
+These are times for generated workshops, on one core.
+
+| Workshop | Usually | Slowest seen |
+|-|-|-|
+| 60 repairs, 10 opened donors and 14 complete ones, whose group heads hold cams and valves of three editions | under 0.1 s | 2 s |
+| The same, if the complete donors are all cheap, or all worth about as much as they'd earn | 1 to 3 s | 10 s |
+| 130 repairs and 40 opened donors of 12 models, whose group heads also fit the next model | under 0.1 s | 0.1 s |
+| The same, if all 40 are complete | 2 s | 15 s |
+| 400 repairs and 200 group heads that list different pieces | 0.3 s | 1 s |
+| 1,000 repairs and 300 opened donors with 16 parts each | 1 s | 3 s |
+| 100 repairs and 30 such donors, most of them complete | 0.5 s | 1 s |
+| 130 repairs and 40, most of them complete | 3 s | 13 s |
+| 300 repairs and 100, most of them complete | 30 s | a minute |
+| 1,000 repairs and 300, most of them complete | 10 minutes or more | over 20 minutes |
+
+**What's still slow** is choosing among many complete donors that may pay, since the jobs are served again for each of thousands of choices. The search for parts is also exact, so it has no limit on its time. It stops early if there wouldn't be enough even if assemblies could be shared out in fractions, but a workshop that only falls short in whole ones could still take far longer. `--book` makes two plans, so it can take twice as long.
 
 ## As a library
 In another Stet project, run `stet add DIR officina/donors`, where DIR is this folder. [donors.stet](donors.stet) has all that you can then use:
@@ -119,5 +135,7 @@ It's only tested that the printed serial and positions are right. On 1,200 works
 - 60 have 24 repairs, 28 donors and three models, but no assemblies.
 
 On another 210 workshops of 15 to 40 donors, in which each part has just one source, it's tested that no group is broken up at a loss. On 32 more, it's tested that a close group of up to 7 machines isn't, when it's linked to as many as 36 that pay.
+
+**Shortcuts.** Estimated prices let the planner skip searches for parts and choices of machines that can't succeed. That this changes no answer is only tested: the search for parts is run with and without them on 1,500 stocks, and the ceiling on a choice's gain is compared with the model on the 2,800 workshops. Another 60, shaped like the first and third in the table of times, are planned under a limit and compared with models of their own.
 
 That an amount with over two decimals is refused (12) is tested on every amount of 100 drawn workshops. The rest of reading the file, and the exit codes, are tested by examples. One script plans and books 300 repairs with 100 donors and shelves 10,000 parts, and another runs the example above from a separate project.

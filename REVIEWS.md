@@ -1,4 +1,5 @@
 # Reviews
+The bugs in these two reviews have since been fixed, and so have the second one's first two gaps, within the limits that README.md gives. The owner has settled the other gaps as built.
 
 ## 2027-01-08, after shelving was added
 I found one bug, which is about time. I saw no wrong plan, no lost part and no panic.
