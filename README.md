@@ -61,7 +61,8 @@ These are times for generated workshops, on one core.
 | 100 repairs and 30 such donors, most of them complete | 0.5 s | 1 s |
 | 130 repairs and 40, most of them complete | 3 s | 13 s |
 | 300 repairs and 100, most of them complete | 30 s | a minute |
-| 1,000 repairs and 300, most of them complete | 10 minutes or more | over 20 minutes |
+| 500 repairs and 150, most of them complete | 2 to 3 minutes | 3 minutes |
+| 1,000 repairs and 300, most of them complete | ten minutes or more | stopped after 35 minutes |
 
 **What's still slow** is choosing among many complete donors that may pay, since the jobs are served again for each of thousands of choices. The search for parts is also exact, so it has no limit on its time. It stops early if there wouldn't be enough even if assemblies could be shared out in fractions, but a workshop that only falls short in whole ones could still take far longer. `--book` makes two plans, so it can take twice as long.
 
