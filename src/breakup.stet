@@ -8,6 +8,11 @@ import ./queue { Queue }
 import ./waiting
 import ./workshop { Donor, Euros, Workshop }
 
+// Among this many machines, it's quick enough to try every set of them. That makes it the default
+// for `exhaustive_up_to`, and also the largest cluster in which every group is tried for a loss. A
+// caller's own `exhaustive_up_to` only replaces the first of those.
+pub const few_machines = 14
+
 // `kept_whole` is the complete donors that aren't touched. `is_exhaustive` is false if a better
 // choice may have been missed.
 pub data Decision { broken_up: List<Int>, kept_whole: Set<Int>, is_exhaustive: Bool }
@@ -94,6 +99,8 @@ fn plan_warranty_jobs(workshop: Workshop, exhaustive_up_to: Int) -> Choice {
   search.best_from(first, exhaustive_up_to)
 }
 
+// Among few candidates, this finds the best choice there is. Among more, it climbs until no move
+// helps. Then it looks for a losing group, which no one move would spare, and climbs on from there.
 fn Search.best_from(self, take start: Choice, exhaustive_up_to: Int) -> Choice {
   claim if @allows(start) { @allows(result) }
 
@@ -101,7 +108,10 @@ fn Search.best_from(self, take start: Choice, exhaustive_up_to: Int) -> Choice {
   if @candidates.size <= exhaustive_up_to {
     @try_every_set([], @candidates, edit found)
   } else {
+    // Starting from every machine finds groups that only pay when they're all broken up.
+    _ = @try_move(@candidates, edit found)
     @climb(edit found)
+    while @spare_a_losing_group(edit found) { @climb(edit found) }
   }
 
   found.best()

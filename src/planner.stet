@@ -8,7 +8,7 @@ import ./waiting
 import ./workshop { Workshop }
 
 // Up to this many complete donors, every combination of them is tried by default.
-pub const usual_limit = 14
+pub const usual_limit = breakup.few_machines
 
 pub fn make_plan(workshop: Workshop, exhaustive_up_to: Int = usual_limit) -> Plan {
   claim if succeeds { rules.keeps_the_rules(workshop, result) }

@@ -5,8 +5,6 @@ part of breakup
 fn Search.climb(self, edit found: Findings) {
   claim if @allows_all(old found) { @allows_all(found) }
 
-  // Starting from every machine finds groups that only pay when they're all broken up.
-  _ = @try_move(@candidates, edit found)
   loop {
     var has_moved = false
     for group in @moves(found.best().broken_up) {
@@ -19,7 +17,7 @@ fn Search.climb(self, edit found: Findings) {
       if @try_move(moved, edit found) { has_moved = true }
     }
 
-    if not has_moved and not @try_sparing_groups(edit found) { return }
+    if not has_moved { return }
   }
 }
 

@@ -1,13 +1,11 @@
-// Looks for a group of the chosen machines that loses money, though each of them is justified.
+// Looks for a group of the chosen machines that loses money, though each of them is justified. The
+// climb can miss one, since it may only pay to spare the whole group at once.
 part of breakup
 
-// Every group can be tried among this many machines. Among more, about as many groups are.
-const few_machines = 14
-const most_groups = 1 << few_machines
-
-// Moves can miss a group of machines that only pays to spare all at once. Returns whether looking
-// for one changed which choice is the best.
-fn Search.try_sparing_groups(self, edit found: Findings) -> Bool {
+// Looks in each cluster of linked machines in turn, and returns whether the best choice changed. In
+// a small cluster it tries every group. In a large one it tries a beam search, and if that finds
+// nothing, it asks the market.
+fn Search.spare_a_losing_group(self, edit found: Findings) -> Bool {
   claim if @allows_all(old found) { @allows_all(found) }
 
   chosen = found.best().broken_up
@@ -16,8 +14,8 @@ fn Search.try_sparing_groups(self, edit found: Findings) -> Bool {
     if cluster.size <= few_machines {
       @try_every_set(others, cluster, edit found)
     } else {
-      @try_promising_sets(others, cluster, edit found)
-      if found.best().broken_up == chosen { @try_estimated_groups(cluster, edit found) }
+      @spare_by_beam(others, cluster, edit found)
+      if found.best().broken_up == chosen { @spare_by_market(cluster, edit found) }
     }
 
     if found.best().broken_up != chosen { return true }
@@ -26,12 +24,17 @@ fn Search.try_sparing_groups(self, edit found: Findings) -> Bool {
   false
 }
 
+// How many sets the beam search keeps of each size. It goes through as many sizes as there are
+// machines, and a set has half that many to leave out on average. So at this width, it tries about
+// as many sets as there are among `few_machines`.
+fn beam_width(machines: Int) -> Int { (1 << few_machines).ceil_div(machines * machines / 2) }
+
 // Tries `chosen` with ever smaller subsets of `rest`. Of each size, it goes on from those that gain
-// the most, even if that's less than before: a beam search.
-fn Search.try_promising_sets(self, chosen: [Int], rest: [Int], edit found: Findings) {
+// the most, even if that's less than before.
+fn Search.spare_by_beam(self, chosen: [Int], rest: [Int], edit found: Findings) {
   claim if @allows_all(old found) { @allows_all(found) }
 
-  width = most_groups.ceil_div(rest.size * rest.size / 2)
+  width = beam_width(rest.size)
   var promising: List<List<Int>> = [copy rest]
   while not promising.is_empty() {
     var gains = List<(List<Int>, Euros)>()
@@ -45,9 +48,14 @@ fn Search.try_promising_sets(self, chosen: [Int], rest: [Int], edit found: Findi
   }
 }
 
+// The market breaks up a fraction of each machine. Its answers aren't exact, so these stand in for
+// 0 and 1.
+const hardly_any = 0.01
+const nearly_all = 0.99
+
 // Tries sparing those of the cluster that the market would. It weighs them all at once, so it sees
 // a group that loses money even if sparing just some of the group would lose more.
-fn Search.try_estimated_groups(self, cluster: [Int], edit found: Findings) {
+fn Search.spare_by_market(self, cluster: [Int], edit found: Findings) {
   claim if @allows_all(old found) { @allows_all(found) }
 
   current =
@@ -60,15 +68,15 @@ fn Search.try_estimated_groups(self, cluster: [Int], edit found: Findings) {
     share_of = shares(@queue, @donors, cluster, whole, counted, @assured)
 
     // A machine that it would only partly break up is tried both ways.
-    for most in [0.01, 0.99] {
+    for most in [hardly_any, nearly_all] {
       group = cluster.filter(donor => share_of[donor] < most).sorted_by(donor => share_of[donor])
-      _ = @offer(@after_sparing(current, group), edit found)
+      _ = @offer(@with_group_spared(current, group), edit found)
     }
   }
 }
 
-// Spares all of a group that the assured jobs allow, and then takes back each one that pays.
-fn Search.after_sparing(self, take start: Choice, group: [Int]) -> Choice {
+// Spares as many of a group as the assured jobs allow, and then takes back each one that pays.
+fn Search.with_group_spared(self, take start: Choice, group: [Int]) -> Choice {
   claim if @is_evaluated(start) { @is_evaluated(result) }
 
   var choice = start, spared = List<Int>()
