@@ -4,6 +4,12 @@
 // each of them whole and in pieces. So every need is first counted in *smallest pieces*: a need for
 // a group head uses up a cam and two valves, out of those in the group heads that fit. Smallest
 // pieces never overlap, so matching them is quick, and if they run out then so would the parts.
+//
+// src/shortage.stet cuts off hopeless searches too, and neither shortcut can replace the other. The
+// count is cheap enough to run before every job, and usually needs no search at all to turn one
+// away. But it counts each kind apart, as if a whole head could be made of one head's cam and
+// another's valves, so it lets some hopeless jobs through. Prices stop nearly all of those, but it
+// takes a linear program to find them, so that's only done once a search is stuck.
 import ./matching { Matching }
 import ./stock { Stock }
 import ./workshop { CatalogEntry }

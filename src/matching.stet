@@ -2,45 +2,39 @@
 //
 // A *demand* is a list of the items that fit. Needs that the same items fit share one demand, and
 // hold one item each. An item that's held may later be swapped for another, to make room.
-import ./market { Bid, Market, Prices }
+import ./shortage { Progress, Shortages }
 import ./stock { Stock }
 
 pub type Matching {
   stock: read Stock,
   demands: [List<Int>],
-  is_withheld: List<Bool>,           // For each item, whether its donor is kept whole.
+  is_wanted: List<Bool>,  // For each item, whether any demand lists it.
+  // For each item, whether it may be taken. It has to be wanted, its donor can't be kept whole, and
+  // `settle_without` can't be doing without it.
+  is_allowed: List<Bool>,
   pub readonly holders: List<Int?>,  // For each item, the demand that holds it.
-  is_banned: List<Bool>,             // For each item, whether the search has ruled it out.
   changes: List<(Int, Int?)> = [],   // Each item that changed hands and who had it, for undoing.
   visited_in: List<Int>,             // For each demand, the last search that visited it.
   search: Int = 0,
-  earlier_searches: Int = 0,       // How many of those came before this job.
-  shortages: List<Shortage> = [],  // Those that have been met so far, latest first.
-  dead_ends: Int = 0,              // Since this job began, or the market was last asked.
-  patience: Int,                   // How many of those it takes to ask the market.
+  shortages: Shortages,  // These only save time.
 }
-
-// Prices at which some needs cost too much. `items` has the outermost ones that could fetch
-// anything.
-data Shortage { prices: Prices, items: List<Int> }
 
 // A demand that lists an item has to list every item of the same catalog entry, best first.
 pub fn Matching.new(stock: Stock, demands: [List<Int>]) -> Matching {
-  var is_banned = List.filled(stock.items.size, true)
+  var is_wanted = List.filled(stock.items.size, false)
   for items in demands {
-    for item in items { is_banned[item] = false }
+    for item in items { is_wanted[item] = true }
   }
 
   holders: List<Int?> = List.filled(stock.items.size, none)
   Matching {
     stock,
     demands,
-    is_withheld: List.filled(stock.items.size, false),
+    is_wanted,
+    is_allowed: is_wanted,
     holders,
-    is_banned,
     visited_in: List.filled(demands.size, 0),
-    // Asking takes longer the more demands there are, and most searches end sooner without it.
-    patience: 2 * demands.size,
+    shortages: Shortages(demands.size),
   }
 }
 
@@ -48,7 +42,7 @@ pub fn Matching.new(stock: Stock, demands: [List<Int>]) -> Matching {
 // nothing.
 pub fn Matching.add(edit self, needs: [Int]) -> Bool {
   mark = @mark()
-  (@earlier_searches, @dead_ends) = (@search, 0)
+  @shortages.begin_job(@search)
   if needs.all(demand => @settle([demand])) { return true }
   @undo_to(mark)
   false
@@ -67,7 +61,10 @@ pub fn Matching.donors_used(self) -> Set<Int> {
 
 // Nothing may be taken from these donors from now on. None of their items may be held.
 pub fn Matching.keep_whole(edit self, donors: Set<Int>) {
-  @is_withheld = @stock.items.map(item => item.location.donor is some(donor) and donors.has(donor))
+  for at, item in @stock.items {
+    @is_allowed[at] =
+      @is_wanted[at] and not (item.location.donor is some(donor) and donors.has(donor))
+  }
 }
 
 // A need can be left with a worse item than it has to have, after making room or once another need
@@ -89,14 +86,14 @@ fn Matching.trade_up(edit self, item: Int, demand: Int) -> Bool {
   @hand_over(item, none)
   spoiled = @spoiled_assemblies()
   rank = @stock.rank(item, spoiled)
-  bans = List.filled_by(@holders.size, other => {
-    @holders[other] is none and (@stock.rank(other, spoiled) >= rank or @overlaps(other))
+
+  // A path may pass through any held item, but has to end at a free one that's better. It takes
+  // just that one new item, so it can't bring in two that overlap each other.
+  is_acceptable = List.filled_by(@holders.size, other => {
+    @holders[other] is not none or (@stock.rank(other, spoiled) < rank and not @overlaps(other))
   })
 
-  // A path takes just one new item, so it can't bring in two that overlap each other.
-  usual_bans = replace(edit @is_banned, bans)
-  has_traded = @place(demand)
-  @is_banned = usual_bans
+  has_traded = @place(demand, other => is_acceptable[other])
   if not has_traded { @undo_to(0) }
   has_traded
 }
@@ -116,9 +113,9 @@ fn Matching.spoiled_assemblies(self) -> Set<Int> {
 // Places these demands as if items couldn't overlap, and then resolves any overlap by trying its
 // assembly both whole and in pieces. If that fails, the caller has to undo the changes.
 fn Matching.settle(edit self, unplaced: [Int]) -> Bool {
-  if not unplaced.all(demand => @place(demand)) { return false }
+  if not unplaced.all(demand => @place(demand, _ => true)) { return false }
   assembly = @contested_assembly() else return true
-  if @is_hopeless(assembly) { return false }
+  if @try_cutting_short(assembly) { return false }
   rivals = @rivals(assembly)
   fuller = rivals.filter(other => @covers(other, assembly))
   barer = rivals.filter(other => @covers(assembly, other) and not fuller.has(other))
@@ -136,10 +133,10 @@ fn Matching.pieces_of(self, assembly: Int) -> List<Int> {
 
 fn Matching.settle_without(edit self, items: [Int]) -> Bool {
   mark = @mark()
-  newly_banned = items.filter(item => not @is_banned[item])
+  banned = items.filter(item => @is_allowed[item])
   var evicted = List<Int>()
-  for item in newly_banned {
-    @is_banned[item] = true
+  for item in banned {
+    @is_allowed[item] = false
     if @holders[item] is some(demand) {
       evicted.push(demand)
       @hand_over(item, none)
@@ -147,89 +144,53 @@ fn Matching.settle_without(edit self, items: [Int]) -> Bool {
   }
 
   is_settled = @settle(evicted)
-  for item in newly_banned { @is_banned[item] = false }
+  for item in banned { @is_allowed[item] = true }
   if not is_settled {
     @undo_to(mark)
-    @dead_ends += 1
+    @shortages.count_dead_end()
   }
 
   is_settled
 }
 
-// Whether there are prices that show that no way of splitting the assemblies will do. This only
-// cuts off searches that would fail, so it never changes which items are found.
-fn Matching.is_hopeless(edit self, assembly: Int) -> Bool {
-  // Prices at which the contested assembly fetches nothing are about some other shortage.
-  if @shortages.any(known => @fetched(known.prices, assembly) > 0 and @suffers(known)) {
-    return true
+// Tries the known shortages, and then looks for another. Returns whether one of them shows that the
+// search can't succeed from here.
+fn Matching.try_cutting_short(edit self, contested: Int) -> Bool {
+  progress = Progress {
+    stock: @stock,
+    demands: @demands,
+    is_allowed: @is_allowed,
+    holders: @holders,
+    visited_in: @visited_in,
   }
 
-  if @dead_ends < @patience { return false }
-  @dead_ends = 0
-  suspected = @suspected_shortage()
-  if not @suffers(suspected) { return false }
-
-  // The same things tend to run short again, for this job and for later ones.
-  @shortages.insert(0, suspected)
-  true
+  @shortages.rule_out(progress, contested) or @shortages.look_for_another(progress)
 }
 
-// Prices the demands that this job's search has come across.
-fn Matching.suspected_shortage(self) -> Shortage {
-  needs =
-    @holders.filter_map(holder => holder).filter(demand => @visited_in[demand] > @earlier_searches)
-
-  // Prices are whole numbers, so each need is worth enough for their rounding not to matter.
-  bids = needs
-    .group_by(demand => demand)
-    .map((_, same) => Bid { needs: same, worth: 1e6 * F64(same.size) })
-  prices = Market(@stock, @demands, item => @is_allowed(item)).estimate(bids).prices
-  items = List.filled_by(@holders.size, item => item).filter(item => {
-    @stock.items[item].assembly is none and prices.fetched(@stock, item, _ => true) > 0
-  })
-
-  Shortage { prices, items }
-}
-
-// Whether the needs that hold an item cost more than the allowed items fetch.
-fn Matching.suffers(self, shortage: Shortage) -> Bool {
-  var balance = 0
-  for item in shortage.items {
-    balance += @fetched(shortage.prices, item)
-    for holder in @holders[item..@stock.items[item].end] {
-      if holder is some(demand) { balance -= shortage.prices.cost(demand) }
-    }
-  }
-
-  balance < 0
-}
-
-fn Matching.fetched(self, prices: Prices, item: Int) -> Int {
-  prices.fetched(@stock, item, other => @is_allowed(other))
-}
-
-fn Matching.place(edit self, demand: Int) -> Bool {
+// Finds the demand one more item. Only items that are allowed and acceptable change hands.
+fn Matching.place(edit self, demand: Int, is_acceptable: fn(Int) -> Bool) -> Bool {
   @search += 1
-  @augment(demand)
+  @augment(demand, is_acceptable)
 }
 
 // Takes a free item, or else one whose holder can move to another: an augmenting path.
-fn Matching.augment(edit self, demand: Int) -> Bool {
+fn Matching.augment(edit self, demand: Int, is_acceptable: fn(Int) -> Bool) -> Bool {
   if @visited_in[demand] == @search { return false }
   @visited_in[demand] = @search
   items = @demands[demand]
-  found = items.find_where(item => @is_allowed(item) and @is_free(item))
-    else items.find_where(item => @is_allowed(item) and @vacate(item))
+  found = items.find_where(item => @is_allowed[item] and is_acceptable(item) and @is_free(item))
+    else items.find_where(item => {
+      @is_allowed[item] and is_acceptable(item) and @vacate(item, is_acceptable)
+    })
+
   @hand_over(items[found else return false], demand)
   true
 }
 
-fn Matching.vacate(edit self, item: Int) -> Bool {
+fn Matching.vacate(edit self, item: Int, is_acceptable: fn(Int) -> Bool) -> Bool {
   holder = @holders[item] else return true
-  @augment(holder)
+  @augment(holder, is_acceptable)
 }
-
-fn Matching.is_allowed(self, item: Int) -> Bool { not @is_withheld[item] and not @is_banned[item] }
 
 fn Matching.is_free(self, item: Int) -> Bool { @holders[item] is none and not @overlaps(item) }
 
@@ -254,7 +215,7 @@ fn Matching.contested_assembly(self) -> Int? {
 fn Matching.outermost_allowed(self, item: Int) -> Int {
   var outermost = item, inner = item
   while @stock.items[inner].assembly is some(outer) {
-    if @is_allowed(outer) { outermost = outer }
+    if @is_allowed[outer] { outermost = outer }
     inner = outer
   }
 
@@ -264,7 +225,7 @@ fn Matching.outermost_allowed(self, item: Int) -> Int {
 // The items that could be used whole in this one's place, including itself. They don't overlap.
 fn Matching.rivals(self, assembly: Int) -> List<Int> {
   @stock.by_entry[@stock.items[assembly].entry].filter(other => {
-    @is_allowed(other) and @outermost_allowed(other) == other
+    @is_allowed[other] and @outermost_allowed(other) == other
   })
 }
 
@@ -273,7 +234,7 @@ fn Matching.rivals(self, assembly: Int) -> List<Int> {
 fn Matching.covers(self, item: Int, other: Int) -> Bool {
   items = @stock.items
   if items[item].entry != items[other].entry { return false }
-  if @is_allowed(other) and not @is_allowed(item) { return false }
+  if @is_allowed[other] and not @is_allowed[item] { return false }
   var offered = item + 1, wanted = other + 1
   while offered < items[item].end and wanted < items[other].end {
     if @covers(offered, wanted) { wanted = items[wanted].end }

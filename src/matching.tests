@@ -1,5 +1,6 @@
 import random
 import ./samples { complete, part, shop }
+import ./shortage { count_known, with_patience }
 import ./workshop { Part }
 
 // In the sample catalog's order. Each has a demand of its own, for just the items of that entry.
@@ -138,14 +139,14 @@ test "asking the market never changes which jobs are added, or the items that th
 
     demands = List.filled_by(6, _ => rng.sample(stock.by_entry, rng.between(1, 2)).join([]))
     var eager = Matching(stock, demands), plain = Matching(stock, demands)
-    (eager.patience, plain.patience) = (0, Int.max_value())
+    (eager.shortages, plain.shortages) = (with_patience(0), with_patience(Int.max_value()))
     for _ in 0..16 {
       needs = List.filled_by(rng.between(1, 2), _ => rng.below(demands.size))
       expect eager.add(needs) == plain.add(needs)
       expect (seed, eager.holders) == (seed, plain.holders)
     }
 
-    shortages += eager.shortages.size
+    shortages += count_known(eager.shortages)
   }
 
   expect shortages > 1000
