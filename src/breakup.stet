@@ -3,7 +3,8 @@
 // assured warranty jobs (rule 5), and each of its machines is justified (rule 6).
 part breakup/search, breakup/exhaustive, breakup/climb, breakup/sparing
 
-import ./outlook { Outlook, shares }
+import ./market { Bid, Market }
+import ./outlook { Outlook }
 import ./queue { Queue }
 import ./waiting
 import ./workshop { Donor, Euros, Workshop }

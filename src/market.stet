@@ -34,9 +34,12 @@ pub fn Prices.fetched(self, stock: Stock, item: Int, is_available: fn(Int) -> Bo
 // how many of the others it's inside.
 type Shape = List<(Int, Int)>
 
-// The items of one shape. `count` of them come free. For each of the others, `shares` has the
-// variable for how much of its donor is broken up.
-data Lot { count: Size = 0, shares: List<Int> = [] }
+// The items of one shape. `count` of them come free. For each of the others, `variables` has the
+// one for how much of its donor is broken up.
+data Lot { count: Size = 0, variables: List<Int> = [] }
+
+// For each donor that has a cost, the number of the variable for how much of it is broken up.
+type DonorVariables = Map<Int, Int>
 
 pub type Market {
   stock: read Stock,
@@ -49,26 +52,26 @@ pub fn Market.new(stock: Stock, demands: [List<Int>], is_available: fn(Int) -> B
   Market { stock, demands, is_available: List.filled_by(stock.items.size, is_available) }
 }
 
-// `prices` are in the bids' units. `shares` has how much of each donor it pays to break up, from 0
-// to 1.
-pub data Estimate { prices: Prices, shares: Map<Int, F64> }
+// `prices` are in the bids' units. `fractions` has how much of each donor it pays to break up, from
+// 0 to 1.
+pub data Estimate { prices: Prices, fractions: Map<Int, F64> }
 
-// Shares out the items for the greatest gain. A donor that's in `costs` only gives a share of its
-// items for the same share of its cost.
+// Shares out the items for the greatest gain. A donor that's in `costs` only gives a fraction of
+// its items for the same fraction of its cost.
 pub fn Market.estimate(self, bids: [Bid], costs: Map<Int, F64> = Map()) -> Estimate {
-  var program = Program(), shares = Map<Int, Int>()
-  for donor, cost in costs { shares[donor] = add_fraction(-cost, edit program) }
+  var program = Program(), variables = DonorVariables()
+  for donor, cost in costs { variables[donor] = add_fraction(-cost, edit program) }
 
   // What each demand needs, less what it's given, can't be over 0.
   var balances = List.filled(@demands.size, List<Term>())
   for bid in bids {
     met = add_fraction(bid.worth, edit program)
     for demand in bid.needs { balances[demand].push(Term { variable: met, factor: 1.0 }) }
-    @tie_to_donors(bid, met, shares, edit program)
+    @tie_to_donors(bid, met, variables, edit program)
   }
 
   takers = @takers(bids)
-  for shape, lot in @lots(takers, shares) {
+  for shape, lot in @lots(takers, variables) {
     add_lot(shape, lot, takers, edit program, edit balances)
   }
 
@@ -80,18 +83,28 @@ pub fn Market.estimate(self, bids: [Bid], costs: Map<Int, F64> = Map()) -> Estim
   of_entries = takers.map(demands => demands.map(demand => of_demands[demand]).max() else 0)
   Estimate {
     prices: Prices { of_demands, of_entries },
-    shares: Map.of_pairs(shares.map((donor, share) => (donor, solution.values[share]))),
+    fractions: Map.of_pairs(variables.map((donor, variable) => (donor, solution.values[variable]))),
   }
 }
 
 // A quarter of a donor that has four cams would seem to give one job a whole cam. So to each bid, a
 // donor is treated as having no more of them than that bid lacks.
-fn Market.tie_to_donors(self, bid: Bid, met: Int, shares: Map<Int, Int>, edit program: Program) {
+fn Market.tie_to_donors(
+  self,
+  bid: Bid,
+  met: Int,
+  variables: DonorVariables,
+  edit program: Program,
+) {
   for demand, needs in bid.needs.group_by(demand => demand) {
     var lacking = needs.size, offered = Map<Int, Int>()
     for item in @demands[demand] {
       if not @is_available[item] { continue }
-      if @share_of(item, shares) is some(share) { offered.increment(share) } else { lacking -= 1 }
+      if @variable_of(item, variables) is some(variable) {
+        offered.increment(variable)
+      } else {
+        lacking -= 1
+      }
     }
 
     if lacking <= 0 { continue }
@@ -101,8 +114,8 @@ fn Market.tie_to_donors(self, bid: Bid, met: Int, shares: Map<Int, Int>, edit pr
 }
 
 // The variable for how much of this item's donor is broken up, or none if the item comes free.
-fn Market.share_of(self, item: Int, shares: Map<Int, Int>) -> Int? {
-  shares.get(try @stock.items[item].location.donor)
+fn Market.variable_of(self, item: Int, variables: DonorVariables) -> Int? {
+  variables.get(try @stock.items[item].location.donor)
 }
 
 // Returns a new variable that runs from 0 to 1.
@@ -126,7 +139,7 @@ fn Market.takers(self, bids: [Bid]) -> List<List<Int>> {
 }
 
 // How many there are of each shape. An assembly that can't go whole counts as its pieces.
-fn Market.lots(self, takers: [List<Int>], shares: Map<Int, Int>) -> Map<Shape, Lot> {
+fn Market.lots(self, takers: [List<Int>], variables: DonorVariables) -> Map<Shape, Lot> {
   var lots = Map<Shape, Lot>(), at = 0
   while at < @stock.items.size {
     item = @stock.items[at]
@@ -134,7 +147,12 @@ fn Market.lots(self, takers: [List<Int>], shares: Map<Int, Int>) -> Map<Shape, L
       var shape = Shape()
       @add_to_shape(at, 0, edit shape)
       edit lot = lots.get_or_insert(shape, Lot {})
-      if @share_of(at, shares) is some(share) { lot.shares.push(share) } else { lot.count += 1 }
+      if @variable_of(at, variables) is some(variable) {
+        lot.variables.push(variable)
+      } else {
+        lot.count += 1
+      }
+
       at = item.end
     } else {
       at += 1
@@ -162,7 +180,7 @@ fn add_lot(
   edit program: Program,
   edit balances: [List<Term>],
 ) {
-  bought = lot.shares.map(variable => Term { variable, factor: -1.0 })
+  bought = lot.variables.map(variable => Term { variable, factor: -1.0 })
   var uses_by_depth = List<List<Term>>()
   for at, (entry, depth) in shape {
     uses_by_depth.truncate(depth)

@@ -1,5 +1,5 @@
 // What the market says about breaking up complete donors. Its amounts are in cents.
-import ./market { Bid, Market }
+import ./market { Market }
 import ./queue { Job, Queue }
 import ./workshop { Donor, Euros }
 
@@ -15,7 +15,7 @@ pub type Outlook {
 // `jobs` has to include each one that could be finished.
 pub fn Outlook.new(queue: Queue, jobs: [Job], donors: [Donor], candidates: [Int]) -> Outlook {
   // With fewer choices than jobs, it's quicker to try them all. No bids make every price 0.
-  bids = if candidates.size < u64(jobs.size).bit_width() { [] } else { jobs.map(bid_of) }
+  bids = if candidates.size < u64(jobs.size).bit_width() { [] } else { jobs.map(job => job.bid()) }
   costs = Map.of(candidates, donor => (donor, F64(donors[donor].resale.units)))
   prices = Market(queue.stock, queue.demands.fitting, _ => true).estimate(bids, costs).prices
 
@@ -37,41 +37,8 @@ pub fn Outlook.new(queue: Queue, jobs: [Job], donors: [Donor], candidates: [Int]
   Outlook { base, profits }
 }
 
-fn bid_of(job: Job) -> Bid { Bid { needs: job.needs, worth: F64(job.worth.units) } }
-
 // If this is false, then breaking up `chosen` with any of `rest` gains less than `gain`.
 pub fn Outlook.could_reach(self, gain: Euros, chosen: [Int], rest: [Int]) -> Bool {
   @base + chosen.sum(donor => @profits[donor]) + rest.sum(donor => max(@profits[donor], 0))
     >= gain.units
-}
-
-// How much of each of `doubtful` it would pay to break up for the `counted` jobs, from 0 to 1. The
-// `assured` jobs are finished at any cost, and nothing comes from the donors that are `kept_whole`.
-pub fn shares(
-  queue: Queue,
-  donors: [Donor],
-  doubtful: [Int],
-  kept_whole: Set<Int>,
-  counted: [Bool],
-  assured: [Bool],
-) -> Map<Int, F64> {
-  // On a tie, machines stay whole. All of these together add less than a cent.
-  reluctance = 1.0 / F64(doubtful.size + 1)
-  costs = Map.of(doubtful, donor => (donor, F64(donors[donor].resale.units) + reluctance))
-  everything = costs.values().sum() + queue.jobs.sum(job => F64(job.worth.units))
-
-  var bids = List<Bid>()
-  for at, job in queue.jobs {
-    if assured.get(at) == true {
-      bids.push(Bid { needs: job.needs, worth: 2.0 * everything })
-    } else if counted[at] {
-      bids.push(bid_of(job))
-    }
-  }
-
-  market = Market(queue.stock, queue.demands.fitting, item => {
-    not (queue.stock.items[item].location.donor is some(donor) and kept_whole.has(donor))
-  })
-
-  market.estimate(bids, costs).shares
 }

@@ -1,6 +1,7 @@
 // The order in which repairs get parts, and which of them a given set of donors can finish.
 import graph { UnionFind }
 import ./allocation { Allocation, Demands }
+import ./market { Bid }
 import ./stock { Stock }
 import ./workshop { Euros, Repair, Workshop }
 
@@ -33,6 +34,9 @@ fn urgency(repair: Repair) -> (Euros, Bool, Int, Int, Int) {
 
 // `repair` is a position in the workshop's repairs, and `needs` has a demand for each of its needs.
 pub data Job { repair: Int, warranty: Bool, worth: Euros, needs: List<Int> }
+
+// What the job offers in the market, in cents.
+pub fn Job.bid(self) -> Bid { Bid { needs: @needs, worth: F64(@worth.units) } }
 
 pub type Queue {
   pub readonly stock: Stock,

@@ -65,14 +65,43 @@ fn Search.spare_by_market(self, cluster: [Int], edit found: Findings) {
   // A waiting job may get the parts that a spared group's jobs leave. But the market ignores the
   // serving order, so counting on those jobs can also mislead it.
   for counted in [copy current.finished, @queue.jobs.map(_ => true)] {
-    share_of = shares(@queue, @donors, cluster, whole, counted, @assured)
+    fractions = @market_fractions(cluster, whole, counted)
 
     // A machine that it would only partly break up is tried both ways.
     for most in [hardly_any, nearly_all] {
-      group = cluster.filter(donor => share_of[donor] < most).sorted_by(donor => share_of[donor])
+      group = cluster.filter(donor => fractions[donor] < most).sorted_by(donor => fractions[donor])
       _ = @offer(@with_group_spared(current, group), edit found)
     }
   }
+}
+
+// How much of each machine in the cluster it would pay to break up for the `counted` jobs, from 0
+// to 1. The assured jobs are finished at any cost, and nothing comes from a donor that's `whole`.
+fn Search.market_fractions(
+  self,
+  cluster: [Int],
+  whole: Set<Int>,
+  counted: [Bool],
+) -> Map<Int, F64> {
+  // On a tie, machines stay whole. All of these together add less than a cent.
+  reluctance = 1.0 / F64(cluster.size + 1)
+  costs = Map.of(cluster, donor => (donor, F64(@donors[donor].resale.units) + reluctance))
+  everything = costs.values().sum() + @queue.jobs.sum(job => F64(job.worth.units))
+
+  var bids = List<Bid>()
+  for at, job in @queue.jobs {
+    if @assured.get(at) == true {
+      bids.push(Bid { needs: job.needs, worth: 2.0 * everything })
+    } else if counted[at] {
+      bids.push(job.bid())
+    }
+  }
+
+  market = Market(@queue.stock, @queue.demands.fitting, item => {
+    not (@queue.stock.items[item].location.donor is some(donor) and whole.has(donor))
+  })
+
+  market.estimate(bids, costs).fractions
 }
 
 // Spares as many of a group as the assured jobs allow, and then takes back each one that pays.
