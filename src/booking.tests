@@ -1,6 +1,7 @@
 import random
 import ./drawn { random_workshop, workshop_count }
 import ./model
+import ./readback { finished_ids, place }
 import ./samples { booked, complete, entry, job, opened, part, shop, under_warranty }
 import ./workshop { Amount, Donor, Mistake, Repair }
 
@@ -54,15 +55,15 @@ test "a job can't be booked alone if it's what justifies another's machine" {
   expect book(workshop, ["W"]).after.repairs == [late]
 }
 
-// The model of a booking follows the ticket's words, and calls nothing of booking.stet's.
+// The model of a booking follows "Booking" in README.md, and calls nothing of booking.stet's.
 fn without_taken(parts: [Part], outer: [Int], taken: [List<Int>]) -> List<Part> {
   List.filled_by(parts.size, at => {
-    place = outer + [at]
-    is_taken = taken.any(whole => whole.size <= place.size and model.overlap(whole, place))
+    here = outer + [at]
+    is_taken = taken.any(whole => whole.size <= here.size and model.overlap(whole, here))
     Part {
       number: parts[at].number,
       condition: if is_taken { :missing } else { parts[at].condition },
-      pieces: without_taken(parts[at].pieces, place, taken),
+      pieces: without_taken(parts[at].pieces, here, taken),
     }
   })
 }
@@ -73,15 +74,13 @@ fn part_at(parts: [Part], path: [Int]) -> Part {
 
 fn model_booking(workshop: Workshop, plan: Plan, ids: [Text]) -> Workshop {
   chosen = model.order(workshop).filter(at => ids.has(workshop.repairs[at].id))
-  taken = chosen
-    .flat_map(at => copy plan.outcomes[at].parts())
-    .map(from => [from.donor else -1] + from.path)
+  taken = chosen.flat_map(at => plan.outcomes[at].parts().map(place))
   var after = copy workshop
   after.repairs.retain(repair => not ids.has(repair.id))
   after.spares = without_taken(workshop.spares, [-1], taken)
   for at, edit donor in after.donors {
     donor.parts = without_taken(donor.parts, [at], taken)
-    if taken.any(place => place[0] == at) { donor.condition = :opened }
+    if taken.any(whole => whole[0] == at) { donor.condition = :opened }
   }
 
   after.booked += chosen.map(at => BookedRepair {
@@ -93,12 +92,6 @@ fn model_booking(workshop: Workshop, plan: Plan, ids: [Text]) -> Workshop {
   })
 
   after
-}
-
-fn finished_ids(workshop: Workshop, plan: Plan) -> List<Text> {
-  model.order(workshop)
-    .filter(at => plan.outcomes[at] is :finished(_))
-    .map(at => "{workshop.repairs[at].id}")
 }
 
 test "a booking is the model's, and is refused just if a finished job would then wait" {
@@ -221,7 +214,7 @@ test "a customer's machine isn't shelved, however it's known to be one" {
   expect shelve(workshop, "SR") fails Refusal.customers_machine("s-r")
 }
 
-// This follows the ticket's words and rule 3. It's none if the donor may not be shelved.
+// This follows "Shelving" in README.md, and rule 3. It's none if the donor may not be shelved.
 fn model_shelving(workshop: Workshop, donor: Donor) -> Workshop? {
   if donor.condition is not :opened or model.is_a_customers(workshop, donor) { return none }
   var after = copy workshop

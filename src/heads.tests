@@ -4,8 +4,8 @@ import graph { Network }
 import random
 import ./booking { Refusal, book }
 import ./model
-import ./plan { Plan }
 import ./planner { make_plan }
+import ./readback { broken_up, waiting_in }
 import ./samples { complete, entry, job, opened, part }
 import ./workshop { CatalogEntry, Donor, Euros, ModelYears, Name, Part, Repair, Workshop }
 
@@ -18,10 +18,6 @@ fn written_job(at: Int, written: Str) -> (Int, Repair) {
   [machine, initials, price] = written.split(':').list() else panic("a job has three fields")
   needs = initials.bytes.filter_map(initial => kinds.first_where(kind => kind[0] == initial))
   (to_number(machine), job("R{at}", Euros.units(100 * to_number(price)), needs))
-}
-
-fn waiting_in(plan: Plan) -> List<Int> {
-  List.filled_by(plan.outcomes.size, at => at).filter(at => plan.outcomes[at] is :waiting(_))
 }
 
 // The jobs that wait, if each is finished when it `can_share` the parts with those ahead.
@@ -173,11 +169,6 @@ fn three_editions(jobs: Str, donors: Str) -> Workshop {
   workshop
 }
 
-fn broken_up_in(workshop: Workshop, plan: Plan) -> List<Int> {
-  used = Set.of(plan.parts().filter_map(from => from.donor))
-  used.keys().filter(at => workshop.donors[at].condition is :complete).sorted()
-}
-
 const jobs_of_three_decades = `
   1983:vh:100 1976:vh:650 1979:h:500 1976:hv:600 1979:h:850 1961:vhh:550 1977:h:400 1988:hc:500
   1963:h:800 1977:h:850 1960:chh:400 1965:hv:550 1964:hh:100 1987:h:450 1979:vc:300 1973:chc:500
@@ -198,7 +189,7 @@ const donors_of_three_decades = `
 test "60 repairs and 14 complete donors with three editions are planned in moments" {
   workshop = three_editions(jobs_of_three_decades, donors_of_three_decades)
   plan = make_plan(workshop)
-  expect broken_up_in(workshop, plan) == [13] and plan.is_exhaustive
+  expect broken_up(workshop, plan) == [13] and plan.is_exhaustive
   expect waiting_in(plan) == [
     0, 2, 3, 5, 6, 7, 10, 11, 12, 13, 14, 15, 16, 17, 18, 19, 20, 21, 23, 24, 29, 31, 32, 33, 34,
     36, 37, 38, 40, 41, 42, 43, 44, 45, 46, 48, 51, 52, 53, 57,
@@ -227,13 +218,12 @@ fn can_share_editions(repairs: [Repair], heads: [Part]) -> Bool {
 }
 
 // The jobs that wait if these donors are broken up, and the price of those jobs and donors.
-fn losses(workshop: Workshop, broken_up: [Int]) -> (List<Int>, Euros) {
-  heads = (workshop.donors[..10] + broken_up.map(at => workshop.donors[at])).flat_map(
-    donor => donor.parts
-  )
+fn losses(workshop: Workshop, stripped: [Int]) -> (List<Int>, Euros) {
+  heads =
+    (workshop.donors[..10] + stripped.map(at => workshop.donors[at])).flat_map(donor => donor.parts)
   waiting = waiting_in_turn(workshop, repairs => can_share_editions(repairs, heads))
   unearned = waiting.sum(at => workshop.repairs[at].price)
-  (waiting, unearned + broken_up.sum(at => workshop.donors[at].resale))
+  (waiting, unearned + stripped.sum(at => workshop.donors[at].resale))
 }
 
 test "workshops with three editions are planned in moments, and no one machine would gain more" {
@@ -250,7 +240,7 @@ test "workshops with three editions are planned in moments, and no one machine w
 
     workshop = three_editions(jobs.join(" "), donors.join(" "))
     plan = make_plan(workshop)
-    chosen = broken_up_in(workshop, plan)
+    chosen = broken_up(workshop, plan)
     (waiting, lost) = losses(workshop, chosen)
     expect (seed, waiting_in(plan), plan.is_exhaustive) == (seed, waiting, true)
     for donor in 10..24 {

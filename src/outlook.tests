@@ -1,5 +1,6 @@
 import ./drawn { random_workshop, searchable_count }
 import ./model { gain, subsets }
+import ./readback { complete_donors }
 import ./samples { complete, job, part, shop }
 import ./workshop { Amount, Workshop }
 
@@ -10,9 +11,7 @@ fn outlook_of(workshop: Workshop, candidates: [Int]) -> Outlook {
 
 test "no choice gains more than its outlook" {
   workshop = random_workshop(each(0..searchable_count))
-  candidates = List
-    .filled_by(workshop.donors.size, at => at)
-    .filter(at => workshop.donors[at].condition is :complete)
+  candidates = complete_donors(workshop)
   outlook = outlook_of(workshop, candidates)
   for chosen in subsets(candidates) {
     gained = gain(workshop, chosen)

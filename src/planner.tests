@@ -2,23 +2,8 @@
 import ./drawn { random_workshop, searchable_count, workshop_count }
 import ./model { finished, gain, is_justified, subsets }
 import ./plan { Reason }
+import ./readback { broken_up, complete_donors, finished_in, place }
 import ./samples { booked, complete, job, opened, part, shop, under_warranty }
-import ./stock { Location }
-
-fn complete_donors(workshop: Workshop) -> List<Int> {
-  List
-    .filled_by(workshop.donors.size, at => at)
-    .filter(at => workshop.donors[at].condition is :complete)
-}
-
-// The complete donors that the plan takes anything from.
-fn broken_up(workshop: Workshop, plan: Plan) -> List<Int> {
-  complete_donors(workshop).filter(at => plan.parts().any(from => from.donor == at))
-}
-
-fn finished_in(plan: Plan) -> List<Int> {
-  List.filled_by(plan.outcomes.size, at => at).filter(at => plan.outcomes[at] is :finished(_))
-}
 
 // The warranty jobs that are finished when the paying jobs are taken off the list. Their machines
 // are still their customers'.
@@ -94,8 +79,6 @@ test "with only warranty jobs, the choice is the best of all" {
   best = subsets(complete_donors(workshop)).map(donors => gain(workshop, donors)).max()
   expect gain(workshop, broken_up(workshop, make_plan(workshop))) == best
 }
-
-fn place(from: Location) -> List<Int> { [from.donor else -1] + from.path }
 
 fn tier(workshop: Workshop, source: Int) -> Int {
   if source == -1 { 0 } else if workshop.donors[source].condition is :opened { 1 } else { 2 }
