@@ -1,4 +1,6 @@
-import ./samples { complete, entry, job, opened, part, promised, shop, under_warranty }
+import ./samples {
+  add_five_machines, complete, entry, job, opened, part, promised, shop, under_warranty,
+}
 import ./workshop { Amount, Name, Repair }
 
 // Both ways of searching have to agree on these small cases.
@@ -185,38 +187,23 @@ test "two machines are spared together, though sparing either alone would gain l
 }
 
 test "five machines aren't broken up at a loss because ten others are broken up too" {
-  // Each two of the five finish a €100 job. So each adds €400, but together they only add €1,000.
-  kinds: List<Name> = ["boiler", "group", "cam", "valve", "lever"]
+  // Each of the five is worth €250 and adds €400, but together they only add €1,000.
   var workshop = shop(
     List.filled_by(10, at => job("R{at}", 500, ["pump"])),
     [],
     List.filled_by(10, at => complete("D{at}", 100, [part("pump")])),
   )
 
-  workshop.catalog.push(entry("lever", "lever"))
-  for at, kind in kinds {
-    workshop.donors.push(complete(kind, 250, List.filled(4, part(kind))))
-    for other in kinds[..at] {
-      workshop.repairs.push(job("{kind} {other}", 100, [kind, other]))
-    }
-  }
-
+  add_five_machines(edit workshop, resale: 250, price: 100, extras: [])
   decision = choose(workshop, Queue(workshop), 14)
   expect decision.broken_up.sorted() == List.filled_by(10, at => at)
 }
 
 // Each two of five machines finish a €1,000 job, and a gasket links them to fifteen that pay.
 fn with_five_linked(resale: Amount) -> Workshop {
-  kinds: List<Name> = ["boiler", "group", "cam", "valve", "lever"]
   var workshop = shop([job("gasket", 20, ["gasket"])])
-  workshop.catalog += [entry("lever", "lever"), entry("gasket", "gasket")]
-  for at, kind in kinds {
-    workshop.donors.push(complete(kind, resale, List.filled(4, part(kind)) + [part("gasket")]))
-    for other in kinds[..at] {
-      workshop.repairs.push(job("{kind} {other}", 1000, [kind, other]))
-    }
-  }
-
+  workshop.catalog.push(entry("gasket", "gasket"))
+  add_five_machines(edit workshop, resale, price: 1000, extras: [part("gasket")])
   for at in 0..15 {
     workshop.repairs.push(job("R{at}", 1000, ["pump"]))
     workshop.donors.push(complete("D{at}", 500, [part("pump"), part("gasket")]))
@@ -238,8 +225,8 @@ test "a linked group stays whole on a tie, and is broken up if it gains five cen
 
 test "of a linked group that loses money, only what a warranty job needs is broken up" {
   var workshop = with_five_linked(2900)
-  workshop.donors[2].parts.push(part("cam"))
-  workshop.repairs.push(under_warranty(job("W", 3000, ["cam"])))
+  workshop.donors[2].parts.push(part("A-3"))
+  workshop.repairs.push(under_warranty(job("W", 3000, ["rare part 3"])))
   expect of_the_five(workshop) == [2]
 }
 

@@ -4,7 +4,7 @@ import server/scenarios {
   CommandResult, check_all_or_nothing, check_concurrent, main_host, read_file, run_command,
   write_file,
 }
-import ./samples { complete, entry, job, part }
+import ./samples { add_five_machines, complete, entry, job, pairs_of_five, part }
 import ./workshop { Amount, Workshop }
 
 const example: [u8] = embed "../examples/officina.json"
@@ -518,21 +518,11 @@ test "the return goes through once that part, or its `from`, is deleted" with sc
   })
 }
 
-const pairs_of_five = [12, 13, 14, 15, 23, 24, 25, 34, 35, 45]
-
 // Each pair of five dear machines would finish a job, and fifteen cheap ones each pay for
 // themselves. All twenty have a gasket, which Ferri needs.
 fn linked_by_a_gasket() -> Workshop {
   var linked = Workshop { catalog: [entry("GSK", "gasket")], repairs: [] }
-  for at in 1..=5 {
-    linked.catalog.push(entry("A-{at}", "rare part {at}"))
-    linked.donors.push(complete("DA-{at}", 2900, List.filled(4, part("A-{at}")) + [part("GSK")]))
-  }
-
-  for pair in pairs_of_five {
-    linked.repairs.push(job("P{pair}", 1000, ["rare part {pair / 10}", "rare part {pair % 10}"]))
-  }
-
+  add_five_machines(edit linked, resale: 2900, price: 1000, extras: [part("GSK")])
   for at in 1..=15 {
     linked.catalog.push(entry("B-{at}", "part {at}"))
     linked.repairs.push(job("Q{at}", 1000, ["part {at}"]))

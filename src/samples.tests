@@ -51,3 +51,20 @@ pub fn shop(
     booked: booked_out,
   }
 }
+
+// Each digit is one of the five machines below.
+pub const pairs_of_five = [12, 13, 14, 15, 23, 24, 25, 34, 35, 45]
+
+// Adds five complete machines, and for each pair of them a job that needs a part from both. So each
+// machine adds four jobs, but together they only add ten. Each has the `extras` too.
+pub fn add_five_machines(edit workshop: Workshop, resale: Amount, price: Amount, extras: [Part]) {
+  for at in 1..=5 {
+    workshop.catalog.push(entry("A-{at}", "rare part {at}"))
+    workshop.donors.push(complete("DA-{at}", resale, List.filled(4, part("A-{at}")) + extras))
+  }
+
+  for pair in pairs_of_five {
+    needs: List<Name> = ["rare part {pair / 10}", "rare part {pair % 10}"]
+    workshop.repairs.push(job("P{pair}", price, needs))
+  }
+}
