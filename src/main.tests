@@ -4,26 +4,22 @@ import server/scenarios {
   CommandResult, check_all_or_nothing, check_concurrent, main_host, read_file, run_command,
   write_file,
 }
-import ./samples { add_five_machines, complete, entry, job, pairs_of_five, part }
-import ./workshop { Amount, Workshop }
-
-const example: [u8] = embed "../examples/officina.json"
-const example_sheet: [u8] = embed "../examples/officina.txt"
-
-fn with_tool(scene: fn()) {
-  scenarios.run(main, autostart: false, files: [("in", example.utf8_lossy())], scene)
+import ./samples { pairs_of_five }
+import ./workshop_files {
+  bare_frame, busy_shop, example, example_sheet, half_stripped, in_for_repair, lever_shop,
+  linked_by_a_gasket, not_ours, two_pumps,
 }
 
 test "the example is planned from a file or from standard input" with scenarios {
   expected = CommandResult { stdout: example_sheet.utf8_lossy() }
-  with_tool(() => {
+  with_file(example.utf8_lossy(), () => {
     expect run_command("in") == expected
     expect run_command(each("", "-"), input: example) == expected
   })
 }
 
 test "a mistake in the workshop exits with 1, and a missing file with 2" with scenarios {
-  with_tool(() => {
+  with_file(example.utf8_lossy(), () => {
     expect run_command("", input: `{"catalog": [], "repairs": [], "spares": [{"number": "X"}]}`)
       == CommandResult { exit_code: 1, stderr: "donors: part X isn't in the catalog\n" }
     expect run_command("", input: `{"catalog": [], "repairs": [{"id": 3}]}`)
@@ -45,110 +41,6 @@ test "damaged input is planned or refused, and never panics" (position: u16, new
   _ = work_sheet(input) catch _ { return }
 }
 
-const fits = `"fits": [{"model": "Faema E61", "from": 1961, "to": 1974}]`
-
-const shop = `
-  {
-    "catalog": [
-      {"number": "GR-61", "kind": "group head", FITS},
-      {"number": "CAM-61", "kind": "cam", FITS},
-      {"number": "VLV-4", "kind": "valve", FITS},
-      {"number": "PMP-A", "kind": "pump", FITS},
-      {"number": "BLR-11", "kind": "boiler", FITS}],
-    "repairs": [
-      {"id": "Conti", "serial": "FA-7702", "model": "Faema E61", "year": 1968,
-        "needs": ["boiler"], "warranty": false, "price": 900},
-      {"id": "Greco", "serial": "FA-6120", "model": "Faema E61", "year": 1968,
-        "needs": ["group head", "pump"], "warranty": false, "price": 550,
-        "promise": {"due": "2027-02-05", "worth": 150.5}},
-      {"id": "Villa", "serial": "FA-9004", "model": "Faema E61", "year": 1968,
-        "needs": ["cam"], "warranty": false, "price": 200},
-      {"id": "Ferri", "serial": "FA-3310", "model": "Faema E61", "year": 1968,
-        "needs": ["valve"], "warranty": true, "price": 0}],
-    "spares": [{"number": "PMP-A"}],
-    "donors": [
-      {"serial": "FA-1042", "model": "Faema E61", "owner": "workshop", "condition": "opened",
-        "resale": 250, "parts": [{"number": "GR-61",
-          "pieces": [{"number": "CAM-61", "condition": "broken"}, {"number": "VLV-4"}]}]},
-      {"serial": "FA-5566", "model": "Faema E61", "owner": "workshop", "condition": "complete",
-        "resale": 1400, "parts": [
-          {"number": "GR-61", "pieces": [{"number": "CAM-61"}, {"number": "VLV-4"}]},
-          {"number": "BLR-11"}]},
-      {"serial": "fa 6120", "model": "Faema E61", "owner": "workshop", "condition": "opened",
-        "resale": 0, "parts": [{"number": "CAM-61"}]}]
-  }
-  `.replace("FITS", fits)
-
-// Rossi is only finished because Bianchi takes the spare, and so justifies the donor.
-const two_pumps = `
-  {
-    "catalog": [
-      {"number": "PMP-A", "kind": "pump", FITS},
-      {"number": "PMP-B", "kind": "pump",
-        "fits": [{"model": "Faema E61", "from": 1961, "to": 1965}]}],
-    "repairs": [
-      {"id": "Bianchi", "serial": "FA-2871", "model": "Faema E61", "year": 1970,
-        "needs": ["pump"], "warranty": false, "price": 650},
-      {"id": "Rossi", "serial": "FA-3310", "model": "Faema E61", "year": 1963,
-        "needs": ["pump"], "warranty": true, "price": 0}],
-    "spares": [{"number": "PMP-A"}],
-    "donors": [{"serial": "FA-800", "model": "Faema E61", "owner": "workshop",
-      "condition": "complete", "resale": 100, "parts": [{"number": "PMP-B"}]}]
-  }
-  `.replace("FITS", fits)
-
-const half_stripped = `
-  {
-    "catalog": [
-      {"number": "GR-61", "kind": "group head", FITS},
-      {"number": "CAM-61", "kind": "cam", FITS},
-      {"number": "VLV-4", "kind": "valve", FITS},
-      {"number": "PMP-A", "kind": "pump", FITS},
-      {"number": "BLR-11", "kind": "boiler", FITS}],
-    "repairs": [
-      {"id": "Greco", "serial": "FA-6120", "model": "Faema E61", "year": 1968,
-        "needs": ["group head"], "warranty": false, "price": 550},
-      {"id": "Villa", "serial": "FA-9004", "model": "Faema E61", "year": 1968,
-        "needs": ["cam", "pump"], "warranty": false, "price": 200}],
-    "spares": [{"number": "PMP-A"}],
-    "donors": [
-      {"serial": "FA-1042", "model": "Faema E61", "owner": "workshop", "condition": "opened",
-        "resale": 250, "parts": [
-          {"number": "BLR-11", "condition": "missing"},
-          {"number": "GR-61",
-            "pieces": [{"number": "VLV-4", "condition": "missing"}, {"number": "CAM-61"}]},
-          {"number": "PMP-A", "condition": "broken"}]},
-      {"serial": "FA-5566", "model": "Faema E61", "owner": "workshop", "condition": "complete",
-        "resale": 1400, "parts": [
-          {"number": "GR-61", "pieces": [{"number": "CAM-61"}, {"number": "VLV-4"}]},
-          {"number": "BLR-11"}]}]
-  }
-  `.replace("FITS", fits)
-
-// FA-2210's only part is booked out, and there's no list of spares.
-const bare_frame = `
-  {
-    "catalog": [
-      {"number": "GR-61", "kind": "group head", FITS},
-      {"number": "CAM-61", "kind": "cam", FITS},
-      {"number": "VLV-4", "kind": "valve", FITS},
-      {"number": "PMP-A", "kind": "pump", FITS},
-      {"number": "BLR-11", "kind": "boiler", FITS}],
-    "repairs": [],
-    "donors": [
-      {"serial": "FA-2210", "model": "Faema E61", "owner": "workshop", "condition": "opened",
-        "resale": 100, "parts": [{"number": "BLR-11", "condition": "missing"}]},
-      {"serial": "FA-3307", "model": "Faema E61", "owner": "workshop", "condition": "opened",
-        "resale": 300, "parts": [
-          {"number": "GR-61", "condition": "broken", "pieces": [{"number": "VLV-4"}]},
-          {"number": "PMP-A"}]}],
-    "booked": [{
-      "repair": {"id": "Conti", "serial": "FA-7702", "model": "Faema E61", "year": 1968,
-        "needs": ["boiler"], "warranty": false, "price": 900},
-      "parts": [{"part": {"number": "BLR-11"}, "from": "FA-2210"}]}]
-  }
-  `.replace("FITS", fits)
-
 fn with_file(contents: Str, scene: fn()) {
   scenarios.run(main, autostart: false, files: [("in", contents)], scene)
 }
@@ -162,14 +54,14 @@ fn printed_by(arguments: Str) -> Text {
 // Checks that the command prints nothing and leaves the file alone. Returns its message.
 fn error_from(arguments: Str, exit_code: Int) -> Text {
   before = read_file("in")
-  ended = run_command(arguments, input: shop)
+  ended = run_command(arguments, input: busy_shop)
   expect (ended.exit_code, ended.stdout) == (exit_code, "")
   expect read_file("in") == before
   ended.stderr
 }
 
 test "parts are booked, listed and returned, and each next sheet follows" with scenarios {
-  with_file(shop, () => {
+  with_file(busy_shop, () => {
     expect printed_by("in --book Greco") == """
       Dismantling list
         FA-5566, Faema E61: BREAK UP this complete machine, worth €1400.00
@@ -337,7 +229,7 @@ test "a refusal exits with 1, even if nothing could be saved" with scenarios {
   )
 
   is_full = each(false, true)
-  with_file(shop, () => {
+  with_file(busy_shop, () => {
     _ = printed_by("in --book Greco")
     if is_full { main_host().edit_disk(disk => disk.free_bytes = 0) }
     expect error_from("in {arguments}", 1) == "donors: {message}\n"
@@ -373,26 +265,27 @@ test "a wrong mix of options, or no real file to save, exits with 2" with scenar
     ". --shelve FA-1042",
   )
 
-  with_file(shop, () => expect error_from(arguments, 2) != "")
+  with_file(busy_shop, () => expect error_from(arguments, 2) != "")
 }
 
 test "a failed save exits with 3" with scenarios {
   arguments = each("in --book-all", "in --shelve FA-1042")
-  with_file(shop, () => {
+  with_file(busy_shop, () => {
     main_host().edit_disk(disk => disk.free_bytes = 0)
     expect error_from(arguments, 3).starts_with("donors: the save failed")
   })
 }
 
 test "listing changes nothing, and deleting a booked entry frees no part" with scenarios {
-  with_file(shop, () => {
-    expect run_command("--booked", input: shop) == CommandResult { stdout: "Booked out\n  none\n" }
-    expect printed_by("in --booked") == "Booked out\n  none\n" and read_file("in") == shop[..]
+  with_file(busy_shop, () => {
+    expect run_command("--booked", input: busy_shop)
+      == CommandResult { stdout: "Booked out\n  none\n" }
+    expect printed_by("in --booked") == "Booked out\n  none\n" and read_file("in") == busy_shop[..]
 
     _ = printed_by("in --book Greco --book Greco")
     var file = json.parse(read_file("in") else "").tree()
     _ = file.remove("booked")
-    _ = file.push_at(["repairs"], json.parse(shop).at("repairs").item(1).tree())
+    _ = file.push_at(["repairs"], json.parse(busy_shop).at("repairs").item(1).tree())
     write_file("in", file.json())
     expect printed_by("in").contains("not enough usable parts for: group head, pump")
   })
@@ -400,7 +293,7 @@ test "listing changes nothing, and deleting a booked entry frees no part" with s
 
 test "a crash or a failing disk leaves the old file or the new one" with scenarios {
   arguments = each("in --book Conti", "in --return Greco --broken GR-61", "in --shelve FA-5566")
-  with_file(shop, () => {
+  with_file(busy_shop, () => {
     _ = printed_by("in --book Greco")
     check_all_or_nothing(arguments)
   })
@@ -408,7 +301,7 @@ test "a crash or a failing disk leaves the old file or the new one" with scenari
 
 test "two runs at once take turns, so neither's change is lost" with scenarios {
   second = each("in --book Conti", "in --book Ferri", "in --book-all", "in --return Greco")
-  with_file(shop, () => {
+  with_file(busy_shop, () => {
     _ = printed_by("in --book Greco")
     check_concurrent("in --book Conti", second)
   })
@@ -417,22 +310,11 @@ test "two runs at once take turns, so neither's change is lost" with scenarios {
 test "a shelving takes turns with another run, even one that wants the same parts" with scenarios {
   second =
     each("in --shelve FA-1042", "in --shelve FA-5566", "in --book Ferri", "in --return Greco")
-  with_file(shop, () => {
+  with_file(busy_shop, () => {
     _ = printed_by("in --book Greco")
     check_concurrent("in --shelve FA-1042", second)
   })
 }
-
-const lever_shop = `
-  {
-    "catalog": [{"number": "LVR-2", "kind": "lever",
-      "fits": [{"model": "Gaggia Orione", "from": 1961, "to": 1974}]}],
-    "repairs": [{"id": "Marino", "serial": "GO-118", "model": "Gaggia Orione", "year": 1968,
-      "needs": ["lever"], "warranty": false, "price": 400}],
-    "donors": [{"serial": "GO-007", "model": "Gaggia Orione", "owner": "workshop",
-      "condition": "complete", "resale": 3.200, "parts": [{"number": "LVR-2"}]}]
-  }
-  `
 
 test "an amount written the Italian way is refused, and not read as a thousandth of itself"
     with scenarios {
@@ -451,46 +333,6 @@ test "a booked repair's price written the Italian way is refused too, even in qu
       == "donors: \"booked[0].repair.price\": must have at most 2 digits after the point\n"
   })
 }
-
-// Villa's cam was booked out of a donor that has since turned out to be a customer's.
-const not_ours = `
-  {
-    "catalog": [
-      {"number": "CAM-61", "kind": "cam", FITS},
-      {"number": "PMP-A", "kind": "pump", FITS},
-      {"number": "BLR-11", "kind": "boiler", FITS}],
-    "repairs": [],
-    "spares": [{"number": "PMP-A", "condition": "missing"}],
-    "donors": [
-      {"serial": "fa 1042", "model": "Faema E61", "owner": "customer", "condition": "opened",
-        "resale": 250, "parts": [{"number": "CAM-61", "condition": "missing"}]},
-      {"serial": "FA-5566", "model": "Faema E61", "owner": "workshop", "condition": "opened",
-        "resale": 1400, "parts": [{"number": "BLR-11", "condition": "missing"}]}],
-    "booked": [
-      {"repair": {"id": "Villa", "serial": "FA-9004", "model": "Faema E61", "year": 1968,
-          "needs": ["pump", "cam"], "warranty": false, "price": 700},
-        "parts": [{"part": {"number": "PMP-A"}}, {"part": {"number": "CAM-61"}, "from": "FA-1042"}]},
-      {"repair": {"id": "Conti", "serial": "FA-7702", "model": "Faema E61", "year": 1968,
-          "needs": ["boiler"], "warranty": false, "price": 900},
-        "parts": [{"part": {"number": "BLR-11"}, "from": "FA-5566"}]}]
-  }
-  `.replace("FITS", fits)
-
-// The cam's donor is no longer entered, but that machine is in for repair.
-const in_for_repair = `
-  {
-    "catalog": [
-      {"number": "CAM-61", "kind": "cam", FITS},
-      {"number": "PMP-A", "kind": "pump", FITS},
-      {"number": "BLR-11", "kind": "boiler", FITS}],
-    "repairs": [{"id": "Greco", "serial": "fa1042", "model": "Faema E61", "year": 1968,
-      "needs": ["boiler"], "warranty": false, "price": 550}],
-    "booked": [{
-      "repair": {"id": "Villa", "serial": "FA-9004", "model": "Faema E61", "year": 1968,
-        "needs": ["cam"], "warranty": false, "price": 700},
-      "parts": [{"part": {"number": "CAM-61"}, "from": "FA-1042"}]}]
-  }
-  `.replace("FITS", fits)
 
 test "a return that has a customer's part is refused, even if it's broken" with scenarios {
   arguments = each("in --return Villa", "in --return Villa --broken CAM-61")
@@ -516,22 +358,6 @@ test "the return goes through once that part, or its `from`, is deleted" with sc
     expect printed_by("in --return Villa")
       == "Back in the spares\n  #2 PMP-A (pump): good\n{cam_line}"
   })
-}
-
-// Each pair of five dear machines would finish a job, and fifteen cheap ones each pay for
-// themselves. All twenty have a gasket, which Ferri needs.
-fn linked_by_a_gasket() -> Workshop {
-  var linked = Workshop { catalog: [entry("GSK", "gasket")], repairs: [] }
-  add_five_machines(edit linked, resale: 2900, price: 1000, extras: [part("GSK")])
-  for at in 1..=15 {
-    linked.catalog.push(entry("B-{at}", "part {at}"))
-    linked.repairs.push(job("Q{at}", 1000, ["part {at}"]))
-    resale: Amount = if at == 1 { 400 } else { 500 }
-    linked.donors.push(complete("DB-{at}", resale, [part("B-{at}"), part("GSK")]))
-  }
-
-  linked.repairs.push(job("Ferri", 20.50, ["gasket"]))
-  linked
 }
 
 test "five machines aren't broken up at a loss because a gasket links them to fifteen others" {
