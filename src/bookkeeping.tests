@@ -2,7 +2,10 @@
 import json
 import server/scenarios { CommandResult, read_file, run_command, write_file }
 import ./main { error_from, printed_by, with_file }
-import ./workshop_files { bare_frame, busy_shop, half_stripped, in_for_repair, not_ours, two_pumps }
+import ./workshop_files {
+  bare_frame, busy_shop, half_stripped, in_for_repair, not_ours, only_donor_in_for_repair,
+  two_pumps,
+}
 
 // Booking.
 
@@ -152,6 +155,34 @@ test "the return goes through once that part, or its `from`, is deleted" with sc
   with_file(not_ours.replace(deleted, ""), () => {
     expect printed_by("in --return Villa")
       == "Back in the spares\n  #2 PMP-A (pump): good\n{cam_line}"
+  })
+}
+
+test "the first pump comes back broken, after a booking of nothing and two refusals"
+    with scenarios {
+  with_file(only_donor_in_for_repair, () => {
+    expect printed_by("in --book-all") == """
+      Dismantling list
+        none
+
+      From the spares
+        none
+
+      Booked: none
+
+      """
+
+    expect error_from("in --shelve FA-7702", 1)
+      == "donors: donor fa 7702 is a customer's machine, so it can't be shelved\n"
+    expect error_from("in --return Greco --broken CAM-61", 1)
+      == "donors: the repair has too few parts numbered CAM-61 to mark as broken\n"
+    expect printed_by("in --return Greco --broken PMP-A") == """
+      Back in the spares
+        #2 PMP-A (pump): broken
+        #3 GR-61 (group head): good
+        #4 PMP-A (pump): good
+
+      """
   })
 }
 

@@ -6,7 +6,8 @@ import server/scenarios {
 }
 import ./samples { pairs_of_five }
 import ./workshop_files {
-  bare_frame, busy_shop, example, example_sheet, lever_shop, linked_by_a_gasket,
+  bare_frame, busy_shop, example, example_sheet, equal_jobs, four_ways_to_wait, lever_shop,
+  linked_by_a_gasket, second_source_of_cams, serial_entered_twice,
 }
 
 // The file's name is "in".
@@ -36,6 +37,82 @@ test "the example is planned from a file or from standard input" with scenarios 
   with_file(example.utf8_lossy(), () => {
     expect run_command("in") == expected
     expect run_command(each("", "-"), input: example) == expected
+  })
+}
+
+test "a machine that would pay is ruled out if a warranty job's would then be unjustified"
+    with scenarios {
+  with_file(second_source_of_cams, () => {
+    expect printed_by("in") == """
+      Dismantling list
+        FA-700, Faema E61: BREAK UP this complete machine, worth €700.00
+          #1 PMP-A (pump) -> Rossi
+          #2 CAM-61 (cam) -> Ferri
+
+      From the spares
+        none
+
+      Repairs that get all their parts
+        Rossi, Faema E61 1968, worth €500.00, warranty
+        Ferri, Faema E61 1968, worth €300.00, warranty
+
+      Still waiting
+        Conti, Faema E61 1968, worth €700.00
+          breaking up FA-400 (€400.00) would pay, but is ruled out to protect a warranty job or another complete machine
+
+      """
+  })
+}
+
+test "each waiting job is given its own reason" with scenarios {
+  with_file(four_ways_to_wait, () => {
+    expect printed_by("in") == """
+      Dismantling list
+        none
+
+      From the spares
+        #1 BLR-11 (boiler) -> Greco
+
+      Repairs that get all their parts
+        Greco, Faema E61 1968, worth €550.00
+
+      Still waiting
+        Rossi, Faema E61 1968, worth €0.00, warranty
+          it would take breaking up FA-800 (€100.00), which isn't justified
+        Conti, Faema E61 1968, worth €5000.00
+          breaking up FA-800 (€100.00) would supply a job that waits ahead of it instead
+        Marino, Faema E61 1968, worth €600.00
+          not enough usable parts for: lever
+        Villa, Faema E61 1968, worth €200.00
+          jobs ahead of it get what there is for: boiler
+
+      """
+  })
+}
+
+test "equal jobs go by their dates, and take loose spares and then the cheaper opened donor"
+    with scenarios {
+  with_file(equal_jobs, () => {
+    expect printed_by("in") == """
+      Dismantling list
+        FA-200, Faema E61: already opened
+          #2 BLR-11 (boiler) -> Bianchi
+        FA-300, Faema E61: already opened
+          #2 PMP-A (pump) -> Villa
+
+      From the spares
+        #2 CAM-61 (cam) -> Greco
+
+      Repairs that get all their parts
+        Greco, Faema E61 1968, worth €300.00, promised for 2027-02-01
+        Villa, Faema E61 1968, worth €300.00, promised for 2027-03-01
+        Neri, Faema E61 1968, worth €300.00
+        Bianchi, Faema E61 1968, worth €300.00
+
+      Still waiting
+        none
+
+      """
   })
 }
 
@@ -86,6 +163,12 @@ test "a mistake in the workshop exits with 1, and a missing file with 2" with sc
       == CommandResult { exit_code: 1, stderr: "donors: \"repairs[0].id\": must be a string\n" }
     expect run_command("x")
       == CommandResult { exit_code: 2, stderr: "donors: \"x\": no such file or folder\n" }
+  })
+}
+
+test "a donor's serial can't be entered twice, however it's spelled" with scenarios {
+  with_file(serial_entered_twice, () => {
+    expect error_from("in", 1) == "donors: donor fa1042 is entered twice\n"
   })
 }
 

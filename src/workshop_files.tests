@@ -151,6 +151,110 @@ pub const in_for_repair = `
   }
   `.replace("CATALOG", catalog)
 
+// The warranty jobs justify FA-700 together. With FA-400 broken up too, it would only add Rossi.
+pub const second_source_of_cams = `
+  {
+    "catalog": CATALOG,
+    "repairs": [
+      {"id": "Conti", "serial": "FA-7702", "model": "Faema E61", "year": 1968,
+        "needs": ["cam"], "warranty": false, "price": 700},
+      {"id": "Ferri", "serial": "FA-5401", "model": "Faema E61", "year": 1968,
+        "needs": ["cam"], "warranty": true, "price": 300},
+      {"id": "Rossi", "serial": "FA-3310", "model": "Faema E61", "year": 1968,
+        "needs": ["pump"], "warranty": true, "price": 500}],
+    "donors": [
+      {"serial": "FA-400", "model": "Faema E61", "owner": "workshop", "condition": "complete",
+        "resale": 400, "parts": [{"number": "CAM-61"}, {"number": "CAM-61"}]},
+      {"serial": "FA-700", "model": "Faema E61", "owner": "workshop", "condition": "complete",
+        "resale": 700, "parts": [{"number": "PMP-A"}, {"number": "CAM-61"}]}]
+  }
+  `.replace("CATALOG", catalog)
+
+// There's one boiler and no lever, and the only pump is in a machine that Rossi doesn't justify.
+pub const four_ways_to_wait = `
+  {
+    "catalog": CATALOG,
+    "repairs": [
+      {"id": "Villa", "serial": "FA-9004", "model": "Faema E61", "year": 1968,
+        "needs": ["boiler"], "warranty": false, "price": 200},
+      {"id": "Conti", "serial": "FA-7702", "model": "Faema E61", "year": 1968,
+        "needs": ["pump"], "warranty": false, "price": 5000},
+      {"id": "Marino", "serial": "FA-1180", "model": "Faema E61", "year": 1968,
+        "needs": ["boiler", "lever"], "warranty": false, "price": 600},
+      {"id": "Greco", "serial": "FA-6120", "model": "Faema E61", "year": 1968,
+        "needs": ["boiler"], "warranty": false, "price": 550},
+      {"id": "Rossi", "serial": "FA-3310", "model": "Faema E61", "year": 1968,
+        "needs": ["pump"], "warranty": true, "price": 0}],
+    "spares": [{"number": "BLR-11"}],
+    "donors": [
+      {"serial": "FA-800", "model": "Faema E61", "owner": "workshop", "condition": "complete",
+        "resale": 100, "parts": [{"number": "PMP-A"}]}]
+  }
+  `.replace("CATALOG", catalog)
+
+// Every job is worth €300, and each part that they need has several sources.
+pub const equal_jobs = `
+  {
+    "catalog": CATALOG,
+    "repairs": [
+      {"id": "Neri", "serial": "FA-4455", "model": "Faema E61", "year": 1968,
+        "needs": [], "warranty": false, "price": 300},
+      {"id": "Villa", "serial": "FA-9004", "model": "Faema E61", "year": 1968,
+        "needs": ["pump"], "warranty": false, "price": 250,
+        "promise": {"due": "2027-03-01", "worth": 50}},
+      {"id": "Bianchi", "serial": "FA-2871", "model": "Faema E61", "year": 1968,
+        "needs": ["boiler"], "warranty": false, "price": 300},
+      {"id": "Greco", "serial": "FA-6120", "model": "Faema E61", "year": 1968,
+        "needs": ["cam"], "warranty": false, "price": 200,
+        "promise": {"due": "2027-02-01", "worth": 100}}],
+    "spares": [{"number": "GR-61", "pieces": [{"number": "CAM-61"}]}, {"number": "CAM-61"}],
+    "donors": [
+      {"serial": "FA-100", "model": "Faema E61", "owner": "workshop", "condition": "complete",
+        "resale": 0, "parts": [{"number": "PMP-A"}, {"number": "BLR-11"}]},
+      {"serial": "FA-200", "model": "Faema E61", "owner": "workshop", "condition": "opened",
+        "resale": 300, "parts": [{"number": "PMP-A"}, {"number": "BLR-11"}]},
+      {"serial": "FA-300", "model": "Faema E61", "owner": "workshop", "condition": "opened",
+        "resale": 100, "parts": [{"number": "BLR-11", "condition": "broken"}, {"number": "PMP-A"}]}]
+  }
+  `.replace("CATALOG", catalog)
+
+// The only donor is Conti's own machine. Greco holds two pumps, and a head from a donor that's
+// gone.
+pub const only_donor_in_for_repair = `
+  {
+    "catalog": CATALOG,
+    "repairs": [
+      {"id": "Conti", "serial": "FA-7702", "model": "Faema E61", "year": 1968,
+        "needs": ["boiler"], "warranty": false, "price": 900}],
+    "spares": [{"number": "PMP-A", "condition": "missing"}],
+    "donors": [
+      {"serial": "fa 7702", "model": "Faema E61", "owner": "workshop", "condition": "opened",
+        "resale": 0, "parts": [{"number": "BLR-11"}]}],
+    "booked": [{
+      "repair": {"id": "Greco", "serial": "FA-6120", "model": "Faema E61", "year": 1968,
+        "needs": ["pump", "group head", "pump"], "warranty": false, "price": 550},
+      "parts": [
+        {"part": {"number": "PMP-A"}},
+        {"part": {"number": "GR-61", "pieces": [{"number": "CAM-61"}]}, "from": "FA-5566"},
+        {"part": {"number": "PMP-A"}, "from": "FA-5566"}]}]
+  }
+  `.replace("CATALOG", catalog)
+
+// The two donors' serials only differ in how they're spelled.
+pub const serial_entered_twice = `
+  {
+    "catalog": CATALOG,
+    "repairs": [
+      {"id": "Conti", "serial": "FA-7702", "model": "Faema E61", "year": 1968,
+        "needs": ["boiler"], "warranty": false, "price": 900}],
+    "donors": [
+      {"serial": "FA-1042", "model": "Faema E61", "owner": "workshop", "condition": "opened",
+        "resale": 250, "parts": [{"number": "BLR-11"}]},
+      {"serial": "fa1042", "model": "Faema E61", "owner": "workshop", "condition": "opened",
+        "resale": 250, "parts": [{"number": "BLR-11"}]}]
+  }
+  `.replace("CATALOG", catalog)
+
 // Each pair of five dear machines would finish a job, and fifteen cheap ones each pay for
 // themselves. All twenty have a gasket, which Ferri needs.
 pub fn linked_by_a_gasket() -> Workshop {
