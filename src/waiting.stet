@@ -4,6 +4,12 @@ import ./plan { Reason }
 import ./queue { Queue }
 import ./workshop { Donor }
 
+// What stops a job in its turn. The first two list positions in its needs, as a Reason's do.
+type Obstacle =
+  | no_part(List<Int>)
+  | parts_spoken_for(List<Int>)
+  | in_whole_donors(List<Int>)  // These have what it lacks, whether or not it would pay to get it.
+
 // Returns a reason for each job, or none for one that's finished.
 pub fn reasons(queue: Queue, donors: [Donor], kept_whole: Set<Int>) -> List<Reason?> {
   // The owner may strip a machine, or turn a customer away, on the word of a reason.
@@ -15,20 +21,29 @@ pub fn reasons(queue: Queue, donors: [Donor], kept_whole: Set<Int>) -> List<Reas
   }
 
   // Many jobs wait for the same donors, so the queue is only served again once for each set.
-  var found = first_obstacles(queue, kept_whole), finished_with = Map<List<Int>, List<Bool>>()
+  var found = List<Reason?>(), finished_with = Map<List<Int>, List<Bool>>()
   earned = queue.worth_of(queue.finishes(kept_whole))
-  for at in 0..found.size {
+  for at, obstacle in obstacles(queue, kept_whole) {
     invariant every named, finished in finished_with {
       finished == finishes_with(queue, kept_whole, named)
     }
 
-    some(:donors_kept_whole(named)) = found[at] else continue
-    finished = finished_with.get_or_insert_by(named, () => finishes_with(queue, kept_whole, named))
-    if not finished[at] {
-      found[at] = Reason.behind_waiting_jobs(copy named)
-    } else if queue.worth_of(finished) - earned > named.sum(donor => donors[donor].resale) {
-      found[at] = Reason.donors_ruled_out(copy named)
-    }
+    found.push(match obstacle {
+      none => none
+      some(:no_part(needs)) => Reason.no_part(needs)
+      some(:parts_spoken_for(needs)) => Reason.parts_spoken_for(needs)
+      some(:in_whole_donors(named)) => {
+        finished =
+          finished_with.get_or_insert_by(named, () => finishes_with(queue, kept_whole, named))
+        if not finished[at] {
+          Reason.behind_waiting_jobs(named)
+        } else if queue.worth_of(finished) - earned > named.sum(donor => donors[donor].resale) {
+          Reason.donors_ruled_out(named)
+        } else {
+          Reason.donors_kept_whole(named)
+        }
+      }
+    })
   }
 
   found
@@ -41,15 +56,15 @@ fn finishes_with(queue: Queue, kept_whole: Set<Int>, donors: [Int]) -> List<Bool
 
 // The sets of whole donors that have what some job lacks, whether or not that job would get it.
 pub fn wanted_donors(queue: Queue, kept_whole: Set<Int>) -> List<List<Int>> {
-  first_obstacles(queue, kept_whole).filter_map(reason => {
-    if reason is some(:donors_kept_whole(donors)) { donors } else { none }
+  obstacles(queue, kept_whole).filter_map(obstacle => {
+    if obstacle is some(:in_whole_donors(donors)) { donors } else { none }
   })
 }
 
-// Each job's reason, supposing that the jobs that wait ahead of it would go on waiting.
-fn first_obstacles(queue: Queue, kept_whole: Set<Int>) -> List<Reason?> {
+// Each job's obstacle, supposing that the jobs that wait ahead of it would go on waiting. It's none
+// for a job that's finished.
+fn obstacles(queue: Queue, kept_whole: Set<Int>) -> List<Obstacle?> {
   claim result.size == queue.jobs.size
-  claim every reason in result { reason is not some(:donors_ruled_out(_)) }
 
   var served = Allocation(queue.stock, queue.demands, kept_whole)
   var untouched = Allocation(queue.stock, queue.demands, Set())
@@ -57,10 +72,10 @@ fn first_obstacles(queue: Queue, kept_whole: Set<Int>) -> List<Reason?> {
     if served.add(job.needs) { return none }
 
     alone = untouched.trial(job.needs, Set())
-    if not alone.unmet.is_empty() { return Reason.no_part(alone.unmet) }
+    if not alone.unmet.is_empty() { return Obstacle.no_part(alone.unmet) }
 
     in_turn = served.trial(job.needs, Set())
-    if not in_turn.unmet.is_empty() { return Reason.parts_spoken_for(in_turn.unmet) }
+    if not in_turn.unmet.is_empty() { return Obstacle.parts_spoken_for(in_turn.unmet) }
 
     // The trial took the best part for each need, though one of those donors may have them all.
     var needed = in_turn.donors.intersection(kept_whole)
@@ -69,6 +84,6 @@ fn first_obstacles(queue: Queue, kept_whole: Set<Int>) -> List<Reason?> {
       if served.trial(job.needs, kept_whole.difference(others)).unmet.is_empty() { needed = others }
     }
 
-    Reason.donors_kept_whole(needed.keys().sorted())
+    Obstacle.in_whole_donors(needed.keys().sorted())
   })
 }
