@@ -180,6 +180,7 @@ fn Matching.augment(edit self, demand: Int, is_acceptable: fn(Int) -> Bool) -> B
   items = @demands[demand]
   found = items.find_where(item => @is_allowed[item] and is_acceptable(item) and @is_free(item))
     else items.find_where(item => {
+      // allow(may-not-terminate): a search visits each demand just once.
       @is_allowed[item] and is_acceptable(item) and @vacate(item, is_acceptable)
     })
 
