@@ -6,8 +6,11 @@ import json
 import ./src/booking
 import ./src/plan
 import ./src/planner
+import ./src/refusal
 import ./src/report
+import ./src/returning
 import ./src/rules
+import ./src/shelving
 import ./src/stock
 import ./src/workshop
 
@@ -38,10 +41,10 @@ pub type Location = stock.Location
 
 // Keeping the books.
 pub type Booking = booking.Booking
-pub type Return = booking.Return
-pub type Shelving = booking.Shelving
-pub type Refusal = booking.Refusal
-pub type CustomersPart = booking.CustomersPart
+pub type Return = returning.Return
+pub type Shelving = shelving.Shelving
+pub type Refusal = refusal.Refusal
+pub type CustomersPart = refusal.CustomersPart
 
 // Reads a workshop from JSON. A misspelled field is refused, since it might have been a condition.
 pub fn read(source: [u8]) -> Workshop fails json.Error | Mistake { workshop.read(source) }
@@ -87,7 +90,7 @@ pub fn take_back(shop: Workshop, id: Str, broken: [Text] = []) -> Return fails M
   claim if succeeds { rules.keeps_every_part(shop, result.after) }
   claim if succeeds { rules.leaves_customers_parts(shop, result.after) }
 
-  booking.take_back(shop, id, broken)
+  returning.take_back(shop, id, broken)
 }
 
 // Moves an opened donor's parts that aren't missing to the end of the spares, just as they are, and
@@ -99,7 +102,7 @@ pub fn shelve(shop: Workshop, serial: Str) -> Shelving fails Mistake | Refusal {
   claim if succeeds { rules.keeps_protected_machines(shop, result.after) }
   claim if succeeds { rules.leaves_customers_parts(shop, result.after) }
 
-  booking.shelve(shop, serial)
+  shelving.shelve(shop, serial)
 }
 
 // What to pull for a booking. The workshop has to be the one that was passed to `book`.

@@ -2,12 +2,10 @@ import random
 import ./drawn { random_workshop, workshop_count }
 import ./model
 import ./readback { finished_ids, place }
-import ./samples { booked, complete, entry, job, opened, part, shop, under_warranty }
-import ./workshop { Amount, Donor, Mistake, Repair }
-
-fn gone(number: Name, take pieces: List<Part> = []) -> Part {
-  Part { number, condition: :missing, pieces }
-}
+import ./returning { take_back }
+import ./samples { booked, complete, entry, gone, job, opened, part, shop, under_warranty }
+import ./shelving { shelve }
+import ./workshop { Repair }
 
 test "booked parts are left as missing with their pieces, and only their donors are opened" {
   group = part("group", [part("cam")])
@@ -118,128 +116,6 @@ test "a booking is the model's, and is refused just if a finished job would then
   }
 
   expect refused >= 10
-}
-
-fn cracked(whole: Part) -> Part { Part { ..whole, condition: :broken } }
-
-test "a return goes to the ends of the lists, and the earliest parts are the broken ones" {
-  (group, pump) = (part("group", [part("cam")]), part("pump"))
-  (other, returning) = (booked("other", [pump]), booked("B", [pump, group, pump, pump]))
-  workshop = shop([job("R", 1, [])], [gone("pump")], [opened("D", [])], [returning, other])
-  expect take_back(workshop, "B", ["pump", "group", "pump"]) == Return {
-    after: shop(
-      [workshop.repairs[0], returning.repair],
-      [gone("pump"), cracked(pump), cracked(group), cracked(pump), pump],
-      workshop.donors,
-      [other],
-    ),
-    spares: [1, 2, 3, 4],
-  }
-}
-
-test "a return is refused if the repair isn't booked, or has too few such parts" {
-  workshop = shop([job("R", 1, [])], booked_out: [booked("B", [part("group", [part("cam")])])])
-  id = each("R", "b")
-  expect take_back(workshop, id) fails Refusal.not_booked(id)
-  expect take_back(workshop, "B", ["group", "group"]) fails Refusal.too_few_parts("group")
-  expect take_back(workshop, "B", ["cam"]) fails Refusal.too_few_parts("cam")
-}
-
-test "a return names each part from a customer's machine, however it's known to be one" {
-  var returning = booked("B", [part("pump"), part("boiler"), part("cam"), part("valve")])
-  for at, from in ["s-r", "SR0", "S.R"] { returning.parts[at].from = Name(from) }
-  workshop = each(
-    shop(donors: [Donor { ..opened("SR", []), owner: :customer }], booked_out: [returning]),
-    shop([job("R", 1, [])], donors: [opened("SR", [])], booked_out: [returning]),
-    shop(booked_out: [returning, booked("R", [])]),
-    shop(booked_out: [
-      BookedRepair { ..returning, repair: Repair { ..returning.repair, serial: "sr" } },
-    ]),
-  )
-
-  expect take_back(workshop, "B") fails Refusal.customers_parts([
-    CustomersPart { number: "pump", from: "s-r" },
-    CustomersPart { number: "cam", from: "S.R" },
-  ])
-}
-
-test "a return is refused if the amounts would then be too large" {
-  huge: Amount = 90_000_000_000_000_000
-  var workshop = book_all(shop([job("first", huge, [])])).after
-  workshop.repairs.push(job("second", huge, ["pump"]))
-  workshop.validate()
-  expect take_back(workshop, "first") fails Mistake.amounts_too_large
-}
-
-test "shelving moves what's there to the end of the spares, just as it is, and removes the donor" {
-  group = cracked(part("group", [gone("valve"), cracked(part("cam")), part("cam")]))
-  donor = opened("FA-12", [part("pump"), gone("boiler", [part("valve")]), group, part("cam")])
-  (first, last) = (opened("FA-012", [part("pump")]), complete("FA-120", 9, [part("cam")]))
-  workshop = shop([job("R", 1, [])], [gone("pump")], [first, donor, last], [booked("B", [])])
-  expect shelve(workshop, each("FA-12", "fa 1.2")) == Shelving {
-    after: Workshop {
-      ..workshop,
-      spares: [gone("pump"), part("pump"), group, part("cam")],
-      donors: [first, last],
-    },
-    serial: "FA-12",
-    spares: [1, 2, 3],
-  }
-}
-
-test "a donor with nothing left is still removed" {
-  workshop = shop(donors: [opened("D", [gone("pump")]), opened("E", [])])
-  expect shelve(workshop, "D").after == shop(donors: [workshop.donors[1]])
-  expect shelve(workshop, "E").after == shop(donors: [workshop.donors[0]])
-}
-
-test "shelving is refused for an unknown serial, a complete donor or a mistake in the workshop" {
-  workshop = shop([job("R", 1, [])], donors: [complete("D-1", 0, []), opened("E", [])])
-  serial = each("D", "SR", "")
-  expect shelve(workshop, serial) fails Refusal.unknown_donor(serial)
-  expect shelve(workshop, "d1") fails Refusal.still_complete("D-1")
-  expect shelve(shop(donors: [opened("E", []), opened("e", [])]), "E") fails Mistake.repeated_donor(
-    "e"
-  )
-}
-
-test "a customer's machine isn't shelved, however it's known to be one" {
-  donor = opened("s-r", [part("pump")])
-  workshop = each(
-    shop(donors: [Donor { ..donor, owner: :customer }]),
-    shop([job("R", 1, [])], donors: [donor]),
-    shop(donors: [donor], booked_out: [booked("R", [])]),
-  )
-
-  expect shelve(workshop, "SR") fails Refusal.customers_machine("s-r")
-}
-
-// This follows "Shelving" in README.md, and rule 3. It's none if the donor may not be shelved.
-fn model_shelving(workshop: Workshop, donor: Donor) -> Workshop? {
-  if donor.condition is not :opened or model.is_a_customers(workshop, donor) { return none }
-  var after = copy workshop
-  after.donors.retain(other => other != donor)
-  for left in donor.parts {
-    if left.condition is :good | :broken { after.spares.push(left) }
-  }
-
-  after
-}
-
-test "shelving is the model's, before and after a booking, and finishes no more or fewer jobs" {
-  drawn = random_workshop(each(0..1200))
-  for workshop in [drawn, book_all(drawn).after] {
-    finished = finished_ids(workshop, make_plan(workshop))
-    for donor in workshop.donors {
-      if model_shelving(workshop, donor) is some(expected) {
-        after = shelve(workshop, donor.serial.lower_ascii()).after
-        expect after == expected
-        expect finished_ids(after, make_plan(after)) == finished
-      } else {
-        expect shelve(workshop, donor.serial) fails Refusal(_)
-      }
-    }
-  }
 }
 
 fn numbers_in(parts: [Part]) -> List<Name> {

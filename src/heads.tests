@@ -2,10 +2,11 @@
 // for parts has the most ways to go wrong there, so each test's time limit is part of the test.
 import graph { Network }
 import random
-import ./booking { Refusal, book }
+import ./booking { book }
 import ./model
 import ./planner { make_plan }
 import ./readback { broken_up, waiting_in }
+import ./refusal { Refusal }
 import ./samples { complete, entry, job, opened, part }
 import ./workshop { CatalogEntry, Donor, Euros, ModelYears, Name, Part, Repair, Workshop }
 

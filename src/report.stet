@@ -1,8 +1,10 @@
 // What's printed for the bench: the work sheet, and what's booked out, comes back or is shelved.
 import printf
-import ./booking { Booking, Return, Shelving }
+import ./booking { Booking }
 import ./plan { Plan, Reason, Transfer }
 import ./queue { serving_order, worth }
+import ./returning { Return }
+import ./shelving { Shelving }
 import ./stock { belongs_to_customer }
 import ./workshop { Donor, Part, Repair, Workshop }
 

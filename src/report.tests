@@ -1,9 +1,11 @@
 // Reads the printed sheet as someone at the bench would, and compares it with the plan.
-import ./booking { book, book_all, shelve, take_back }
+import ./booking { book, book_all }
 import ./drawn { random_workshop, workshop_count }
 import ./model
 import ./planner { make_plan }
+import ./returning { take_back }
 import ./samples { job, opened, part, shop }
+import ./shelving { shelve }
 import ./stock { Location }
 
 fn lines_under(sheet: Str, heading: Str) -> List<Text> {

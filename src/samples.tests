@@ -11,6 +11,12 @@ pub fn entry(number: Name, kind: Name, from: Int = 1960, to: Int = 1990) -> Cata
 
 pub fn part(number: Name, take pieces: List<Part> = []) -> Part { Part { number, pieces } }
 
+pub fn gone(number: Name, take pieces: List<Part> = []) -> Part {
+  Part { number, condition: :missing, pieces }
+}
+
+pub fn cracked(whole: Part) -> Part { Part { ..whole, condition: :broken } }
+
 pub fn job(id: Name, price: Amount, take needs: List<Name>) -> Repair {
   Repair { id, serial: "S{id}", model: "E61", year: 1970, needs, warranty: false, price }
 }

@@ -1,6 +1,9 @@
 import random
-import ./booking { Refusal, book_all, shelve, take_back }
+import ./booking { book_all }
 import ./drawn { random_workshop }
+import ./refusal { Refusal }
+import ./returning { take_back }
+import ./shelving { shelve }
 
 // Its fields are in no usual order, and it spells out some defaults and leaves out others.
 const written = `{"repairs":[`
