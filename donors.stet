@@ -100,7 +100,6 @@ pub fn shelve(shop: Workshop, serial: Str) -> Shelving fails Mistake | Refusal {
   claim if succeeds { rules.is_shelved(shop, result.after, serial) }
   claim if succeeds { rules.keeps_every_part(shop, result.after) }
   claim if succeeds { rules.keeps_protected_machines(shop, result.after) }
-  claim if succeeds { rules.leaves_customers_parts(shop, result.after) }
 
   shelving.shelve(shop, serial)
 }

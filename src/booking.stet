@@ -14,6 +14,9 @@ pub data Booking { after: Workshop, plan: Plan, repairs: List<Int> }
 pub fn book(workshop: Workshop, ids: [Text], exhaustive_up_to: Int = usual_limit) -> Booking {
   claim if succeeds { keeps_every_part(workshop, result.after) }
   claim if succeeds { result.plan == make_plan(workshop, exhaustive_up_to) }
+  claim if fails Refusal(why) {
+    why is :unknown_repair(_) | :still_waiting(_) | :already_booked(_) | :would_wait(_)
+  }
 
   // Rule 9: each job that the plan finished was named, or is finished by the next plan.
   claim if succeeds {

@@ -5,13 +5,18 @@ import ./workshop { Name }
 pub data CustomersPart { number: Name, from: Name }
 
 pub type Refusal =
+  // `book` gives these, and `book_all` gives none.
   | unknown_repair(Text)
   | still_waiting(Text)
   | already_booked(Text)
   | would_wait(List<Name>)  // These are finished now, but the next plan would leave them waiting.
+
+  // `take_back` gives these.
   | not_booked(Text)
   | too_few_parts(Text)  // This number was given as broken more often than the repair has it.
   | customers_parts(List<CustomersPart>)
+
+  // `shelve` gives these.
   | unknown_donor(Text)
   | customers_machine(Text)
   | still_complete(Text)

@@ -10,6 +10,10 @@ pub data Return { after: Workshop, spares: List<Int> }
 pub fn take_back(workshop: Workshop, id: Str, broken: [Text] = []) -> Return {
   claim if succeeds { keeps_every_part(workshop, result.after) }
   claim if succeeds { leaves_customers_parts(workshop, result.after) }
+  claim if fails Refusal(why) {
+    why is :not_booked(_) | :too_few_parts(_) | :customers_parts(_)
+  }
+
   claim if fails Refusal(:customers_parts(_)) {
     workshop.booked.any(entry => entry.repair.id == id and holds_a_customers_part(entry, workshop))
   }

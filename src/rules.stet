@@ -185,7 +185,7 @@ pub spec fn is_protected(donor: Donor, workshop: Workshop) -> Bool {
   donor.condition == :complete or is_a_customers(donor, workshop)
 }
 
-// Rule 3, when parts move to the spares: a customer's machine stays as it is, and so does a booked
+// Rule 3, when parts are returned: a customer's machine stays as it is, and so does a booked
 // repair that holds a part of one. Since no part is copied (rule 8), none of theirs becomes a
 // spare.
 pub spec fn leaves_customers_parts(before: Workshop, after: Workshop) -> Bool {

@@ -3,7 +3,6 @@
 import ./refusal { Refusal }
 import ./rules {
   count_among, has_serial, is_protected, is_shelved, keeps_every_part, keeps_protected_machines,
-  leaves_customers_parts,
 }
 import ./stock { belongs_to_customer }
 import ./workshop { Name, Workshop, serial_key }
@@ -15,7 +14,9 @@ pub fn shelve(workshop: Workshop, serial: Str) -> Shelving {
   claim if succeeds { is_shelved(workshop, result.after, serial) }
   claim if succeeds { keeps_every_part(workshop, result.after) }
   claim if succeeds { keeps_protected_machines(workshop, result.after) }
-  claim if succeeds { leaves_customers_parts(workshop, result.after) }
+  claim if fails Refusal(why) {
+    why is :unknown_donor(_) | :customers_machine(_) | :still_complete(_)
+  }
 
   // It's only refused if no donor has the serial, or one that has is complete or a customer's.
   claim if fails Refusal(_) {
