@@ -18,9 +18,6 @@ data Options {
   shelve: Text?,          // move what's left of this opened donor to the spares, and save FILE
   booked: Bool,           // list the parts that are booked out
 }
-  where at_most_one([book.size > 0, book_all, returning is not none, shelve is not none, booked]),
-    "--book, --book-all, --return, --shelve and --booked can't be mixed",
-    broken.is_empty() or returning is not none, "--broken needs --return"
 
 Options is cli.Cli {
   file as "FILE"
@@ -30,10 +27,28 @@ Options is cli.Cli {
   shelve as "--shelve SERIAL"
 }
 
-fn at_most_one(options: [Bool]) -> Bool { options.count(is_given => is_given) <= 1 }
+type Command = plan | list_booked | change(Change)
 
-fn Options.changes_file(self) -> Bool {
-  @book.size > 0 or @book_all or @returning is not none or @shelve is not none
+// The commands that save the file.
+type Change = book(List<Text>) | book_all | take_back(id: Text, broken: List<Text>) | shelve(Text)
+
+fn Options.command(self) -> Command {
+  var given = List<Command>()
+  if not @book.is_empty() { given.push(:change(:book(@book))) }
+  if @book_all { given.push(:change(:book_all)) }
+  if @returning is some(id) { given.push(:change(:take_back(id, @broken))) }
+  if @shelve is some(serial) { given.push(:change(:shelve(serial))) }
+  if @booked { given.push(:list_booked) }
+
+  if given.size > 1 {
+    fail cli.invalid("donors", "--book, --book-all, --return, --shelve and --booked can't be mixed")
+  }
+
+  if not @broken.is_empty() and @returning is none {
+    fail cli.invalid("donors", "--broken needs --return")
+  }
+
+  given.pop() else :plan
 }
 
 fn main() -> u8 {
@@ -42,22 +57,26 @@ fn main() -> u8 {
 
   // Otherwise a second --return or --shelve would silently replace the first.
   options = cli.read<Options>("donors", reject_repeats: true) catch e { return cli.report(e) }
-  if options.changes_file() {
-    path = options.file?.path() else return cli.report(
-      cli.invalid("donors", "to book, return or shelve, give a FILE to save")
-    )
+  command = options.command() catch e { return cli.report(e) }
+  match command {
+    :plan => print_from(options.file, work_sheet)
+    :list_booked => print_from(options.file, booked_list)
+    :change(change) => {
+      path = options.file?.path() else return cli.report(
+        cli.invalid("donors", "to book, return or shelve, give a FILE to save")
+      )
 
-    return change_file(path, options)
+      change_file(path, change)
+    }
   }
+}
 
-  source = io.reader_or_stdin(options.file?.path()).read_all() catch e {
+fn print_from<E: Shown>(file: cli.FileOrDash?, render: fn([u8]) -> Text fails E) -> u8 {
+  source = io.reader_or_stdin(file?.path()).read_all() catch e {
     return io.report(2, "donors: {e}")
   }
 
-  output = (if options.booked { booked_list(source) } else { work_sheet(source) }) catch e {
-    return refuse("{e}")
-  }
-
+  output = render(source) catch e { return refuse("{e}") }
   io.write_stdout(output) catch e { return io.report(3, "donors: output was lost: {e}") }
   0
 }
@@ -71,21 +90,21 @@ fn work_sheet(source: [u8]) -> Text {
 
 fn booked_list(source: [u8]) -> Text { donors.render_booked(donors.read(source)) }
 
-fn change_file(path: Path, options: Options) -> u8 {
+fn change_file(path: Path, change: Change) -> u8 {
   // Nothing is printed until the file is saved, so no part is pulled for a booking that was lost.
   claim before io.write_stdout(_) { io.update returned _ }
 
   // This is worked out before the update, so that a refusal needs nothing to be writable.
   source = read_real_file(path) catch e { return io.report(2, "donors: {e}") }
-  proposed = changed(source, options) catch e { return refuse("{e}") }
+  proposed = changed(source, change) catch e { return refuse("{e}") }
 
   var output = ""
   io.update(path, now => {
     // Another run, or the owner's editor, may have saved it in the meantime.
     current = now else fail io.error(path, :missing)
-    change = if current == source { proposed } else { changed(current, options) }
-    output = change.output
-    copy change.file.bytes
+    made = if current == source { proposed } else { changed(current, change) }
+    output = made.output
+    copy made.file.bytes
   }) catch e {
     return match e {
       // A name such as /dev/stdin can lead to a file, and yet not be replaced.
@@ -108,30 +127,27 @@ fn read_real_file(path: Path) -> List<u8> {
   io.read(path)
 }
 
-data Change { file: Text, output: Text }
+// The text to save, and what to print once it's saved.
+data Changed { file: Text, output: Text }
 
-fn changed(source: [u8], options: Options) -> Change {
+fn changed(source: [u8], change: Change) -> Changed {
   entered = donors.read(source)
-  if options.returning is some(id) {
-    returned = donors.take_back(entered, id, options.broken)
-    file = saving.rewritten(source, returned.after)
-    return Change { file, output: donors.render_return(returned) }
+  (output, after) = match change {
+    :book(ids) => booking_made(entered, donors.book(entered, ids))
+    :book_all => booking_made(entered, donors.book_all(entered))
+    :take_back(id, broken) => {
+      returned = donors.take_back(entered, id, broken)
+      (donors.render_return(returned), returned.after)
+    }
+    :shelve(serial) => {
+      shelving = donors.shelve(entered, serial)
+      (donors.render_shelving(shelving), shelving.after)
+    }
   }
 
-  if options.shelve is some(serial) {
-    shelving = donors.shelve(entered, serial)
-    file = saving.rewritten(source, shelving.after)
-    return Change { file, output: donors.render_shelving(shelving) }
-  }
+  Changed { file: saving.rewritten(source, after), output }
+}
 
-  booking = if options.book_all {
-    donors.book_all(entered)
-  } else {
-    donors.book(entered, options.book)
-  }
-
-  Change {
-    file: saving.rewritten(source, booking.after),
-    output: donors.render_booking(entered, booking),
-  }
+fn booking_made(entered: donors.Workshop, take booking: donors.Booking) -> (Text, donors.Workshop) {
+  (donors.render_booking(entered, booking), booking.after)
 }

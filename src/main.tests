@@ -229,6 +229,15 @@ test "a wrong mix of options, or no real file to save, exits with 2" with scenar
   with_file(busy_shop, () => expect error_from(arguments, 2) != "")
 }
 
+test "mixed commands are named as the mistake before a stray --broken is" with scenarios {
+  with_file(busy_shop, () => {
+    expect error_from("in --book-all --booked --broken GR-61", 2)
+      == "donors: --book, --book-all, --return, --shelve and --booked can't be mixed (see --help)\n"
+    expect error_from("--book-all --broken GR-61", 2)
+      == "donors: --broken needs --return (see --help)\n"
+  })
+}
+
 // Saving.
 
 test "a refusal exits with 1, even if nothing could be saved" with scenarios {
