@@ -5,7 +5,7 @@ import ./plan { Plan, Reason, Transfer }
 import ./queue { serving_order, worth }
 import ./returning { Return }
 import ./shelving { Shelving }
-import ./stock { belongs_to_customer }
+import ./sources { Customers }
 import ./workshop { Donor, Part, Repair, Workshop }
 
 // The plan has to be one that was made for this workshop.
@@ -28,7 +28,8 @@ pub fn render(workshop: Workshop, plan: Plan) -> Text {
     section("Still waiting", waiting),
   ]
 
-  set_aside = workshop.donors.filter(donor => belongs_to_customer(donor, workshop))
+  customers = Customers(workshop)
+  set_aside = workshop.donors.filter(donor => customers.own(donor.serial))
   if not set_aside.is_empty() {
     sections.push(section("Customers' machines, not used as donors", set_aside.map(donor_title)))
   }

@@ -1,7 +1,7 @@
 // Takes a booked repair and its parts back. It gives a new workshop, so a refusal changes nothing.
 import ./refusal { CustomersPart, Refusal }
 import ./rules { count_among, holds_a_customers_part, keeps_every_part, leaves_customers_parts }
-import ./stock { is_customers_serial }
+import ./sources { Customers }
 import ./workshop { BookedRepair, Part, Workshop }
 
 // `spares` has the parts' new positions, in the order of the repair's needs.
@@ -42,9 +42,10 @@ pub fn take_back(workshop: Workshop, id: Str, broken: [Text] = []) -> Return {
 fn customers_parts(entry: BookedRepair, workshop: Workshop) -> List<CustomersPart> {
   claim result.is_empty() != holds_a_customers_part(entry, workshop)
 
+  customers = Customers(workshop)
   var theirs = List<CustomersPart>()
   for held in entry.parts {
-    if held.from is some(from) and is_customers_serial(from, workshop) {
+    if held.from is some(from) and customers.own(from) {
       theirs.push(CustomersPart { number: held.part.number, from })
     }
   }

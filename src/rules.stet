@@ -203,7 +203,7 @@ pub spec fn holds_a_customers_part(entry: BookedRepair, workshop: Workshop) -> B
   }
 }
 
-spec fn is_a_customers_serial(serial: Str, workshop: Workshop) -> Bool {
+pub spec fn is_a_customers_serial(serial: Str, workshop: Workshop) -> Bool {
   (any donor in workshop.donors { donor.owner == :customer and has_serial(donor, serial) })
     or (any repair in workshop.repairs { serial_key(repair.serial) == serial_key(serial) })
     or any entry in workshop.booked { serial_key(entry.repair.serial) == serial_key(serial) }

@@ -4,7 +4,7 @@ import ./refusal { Refusal }
 import ./rules {
   count_among, has_serial, is_protected, is_shelved, keeps_every_part, keeps_protected_machines,
 }
-import ./stock { belongs_to_customer }
+import ./sources { Customers }
 import ./workshop { Name, Workshop, serial_key }
 
 // `serial` is the donor's, as it was entered, and `spares` has its parts' new positions.
@@ -31,7 +31,7 @@ pub fn shelve(workshop: Workshop, serial: Str) -> Shelving {
   donor = workshop.donors[at]
 
   // Rule 3: once they were among the spares, nothing would mark these parts as a customer's.
-  if belongs_to_customer(donor, workshop) { fail Refusal.customers_machine(donor.serial) }
+  if Customers(workshop).own(donor.serial) { fail Refusal.customers_machine(donor.serial) }
   if donor.condition is :complete { fail Refusal.still_complete(donor.serial) }
 
   parts = donor.parts.filter(part => part.condition is not :missing)

@@ -1,5 +1,6 @@
 // The parts that a plan may use, as one flat list.
-import ./workshop { CatalogEntry, Donor, Euros, Part, Repair, Workshop, serial_key }
+import ./sources { Customers }
+import ./workshop { CatalogEntry, Euros, Part, Repair, Workshop }
 
 // Where a part is. `donor` is a position in the workshop's donors, or none for the spares. `path`
 // is a position in that list of parts, followed by one for each step down into an assembly.
@@ -36,8 +37,10 @@ pub fn Stock.new(workshop: Workshop) -> Stock {
     none,
     entries,
   )
+
+  customers = Customers(workshop)
   for at, donor in workshop.donors {
-    if belongs_to_customer(donor, workshop) { continue }
+    if customers.own(donor.serial) { continue }
     source = Source { tier: if donor.condition is :opened { 1 } else { 2 }, resale: donor.resale }
     stock.add(donor.parts, Location { donor: at, path: [] }, source, none, entries)
   }
@@ -107,20 +110,3 @@ fn fits(entry: CatalogEntry, repair: Repair) -> Bool {
 }
 
 fn is_sound(part: Part) -> Bool { part.condition is :good and part.pieces.all(is_sound) }
-
-// A machine that's in for repair is a customer's, even if it was entered as the workshop's too.
-pub fn belongs_to_customer(donor: Donor, workshop: Workshop) -> Bool {
-  donor.owner is :customer or is_in_for_repair(serial_key(donor.serial), workshop)
-}
-
-// The same for a machine that's only known by its serial, and may no longer be among the donors.
-pub fn is_customers_serial(serial: Str, workshop: Workshop) -> Bool {
-  key = serial_key(serial)
-  workshop.donors.any(donor => donor.owner is :customer and serial_key(donor.serial) == key)
-    or is_in_for_repair(key, workshop)
-}
-
-fn is_in_for_repair(key: Str, workshop: Workshop) -> Bool {
-  workshop.repairs.any(repair => serial_key(repair.serial) == key)
-    or workshop.booked.any(entry => serial_key(entry.repair.serial) == key)
-}

@@ -1,4 +1,4 @@
-import ./workshop { PartCondition }
+import ./workshop { Donor, PartCondition }
 import ./samples { complete, entry, job, opened, part, shop }
 
 // Where a 1970 E61 could get a part of this kind, best first.
