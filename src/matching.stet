@@ -62,8 +62,7 @@ pub fn Matching.donors_used(self) -> Set<Int> {
 // Nothing may be taken from these donors from now on. None of their items may be held.
 pub fn Matching.keep_whole(edit self, donors: Set<Int>) {
   for at, item in @stock.items {
-    @is_allowed[at] =
-      @is_wanted[at] and not (item.location.donor is some(donor) and donors.has(donor))
+    @is_allowed[at] = @is_wanted[at] and not item.is_from(donors)
   }
 }
 

@@ -24,10 +24,11 @@ pub fn Outlook.new(queue: Queue, jobs: [Job], donors: [Donor], candidates: [Int]
     base += max(job.worth.units - job.needs.sum(need => prices.cost(need)), 0)
   }
 
+  optional = Set.of(candidates)
   for at, item in queue.stock.items {
     if item.assembly is not none { continue }
     fetched = prices.fetched(queue.stock, at, _ => true)
-    if item.location.donor is some(donor) and costs.has(donor) {
+    if item.donor_among(optional) is some(donor) {
       profits[donor] += fetched
     } else {
       base += fetched

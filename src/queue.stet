@@ -99,12 +99,11 @@ pub fn Queue.clusters(self, donors: [Int]) -> List<List<Int>> {
   // The items are numbered first, then the demands, and then the donors.
   first_demand = @stock.items.size
   first_donor = first_demand + @demands.fitting.size
+  given = Set.of(donors)
   var links = UnionFind()
   for at, item in @stock.items {
     if item.assembly is some(outer) { _ = links.union(at, outer) }
-    if item.location.donor is some(donor) and donors.has(donor) {
-      _ = links.union(at, first_donor + donor)
-    }
+    if item.donor_among(given) is some(donor) { _ = links.union(at, first_donor + donor) }
   }
 
   for job in @jobs {

@@ -1,13 +1,10 @@
 // The parts that a plan may use, as one flat list.
-import ./sources { Customers }
+import ./sources { Customers, Source, source_of, the_spares }
 import ./workshop { CatalogEntry, Euros, Part, Repair, Workshop }
 
 // Where a part is. `donor` is a position in the workshop's donors, or none for the spares. `path`
 // is a position in that list of parts, followed by one for each step down into an assembly.
 pub data Location { donor: Int?, path: List<Int> }
-
-// `tier` is 0 for the spares, 1 for an opened donor and 2 for a complete one.
-pub data Source { tier: Int, resale: Euros }
 
 // A part that works, along with all of its pieces. Those come right after it in the stock, up to
 // but not including `end`.
@@ -18,6 +15,13 @@ pub data Item {
   assembly: Int?,  // The item that it's a piece of, unless that assembly can't be used whole.
   end: Int,
 }
+
+// The item's donor, if it's one of these.
+pub fn Item.donor_among(self, donors: Set<Int>) -> Int? {
+  if @location.donor is some(donor) and donors.has(donor) { donor } else { none }
+}
+
+pub fn Item.is_from(self, donors: Set<Int>) -> Bool { @donor_among(donors) is not none }
 
 pub type Stock {
   pub readonly items: List<Item>,
@@ -30,18 +34,10 @@ pub fn Stock.new(workshop: Workshop) -> Stock {
   for at, entry in workshop.catalog { entries[entry.number] = at }
 
   var stock = Stock { items: [], by_entry: List.filled(entries.size, List<Int>()) }
-  stock.add(
-    workshop.spares,
-    Location { donor: none, path: [] },
-    Source { tier: 0, resale: 0 },
-    none,
-    entries,
-  )
-
+  stock.add(workshop.spares, Location { donor: none, path: [] }, the_spares, none, entries)
   customers = Customers(workshop)
   for at, donor in workshop.donors {
-    if customers.own(donor.serial) { continue }
-    source = Source { tier: if donor.condition is :opened { 1 } else { 2 }, resale: donor.resale }
+    source = source_of(donor, customers) else continue
     stock.add(donor.parts, Location { donor: at, path: [] }, source, none, entries)
   }
 
@@ -102,7 +98,7 @@ pub fn Stock.rank(self, item: Int, spoiled: Set<Int>) -> (Int, Int, Euros, Int) 
     inner = outer
   }
 
-  (@items[item].source.tier, spoils, @items[item].source.resale, item)
+  (Int(@items[item].source.tier), spoils, @items[item].source.resale, item)
 }
 
 fn fits(entry: CatalogEntry, repair: Repair) -> Bool {

@@ -97,10 +97,8 @@ fn Search.market_fractions(
     }
   }
 
-  market = Market(@queue.stock, @queue.demands.fitting, item => {
-    not (@queue.stock.items[item].location.donor is some(donor) and whole.has(donor))
-  })
-
+  stock = @queue.stock
+  market = Market(stock, @queue.demands.fitting, item => not stock.items[item].is_from(whole))
   market.estimate(bids, costs).fractions
 }
 
