@@ -61,8 +61,9 @@ pub fn Matching.donors_used(self) -> Set<Int> {
 
 // Nothing may be taken from these donors from now on. None of their items may be held.
 pub fn Matching.keep_whole(edit self, donors: Set<Int>) {
+  @is_allowed = copy @is_wanted
   for at, item in @stock.items {
-    @is_allowed[at] = @is_wanted[at] and not item.is_from(donors)
+    if item.is_from(donors) { @is_allowed[at] = false }
   }
 }
 

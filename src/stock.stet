@@ -16,12 +16,13 @@ pub data Item {
   end: Int,
 }
 
-// The item's donor, if it's one of these.
-pub fn Item.donor_among(self, donors: Set<Int>) -> Int? {
+// The item's donor, if it's one of these. It's inline since every choice of machines asks it of
+// every item.
+pub inline fn Item.donor_among(self, donors: Set<Int>) -> Int? {
   if @location.donor is some(donor) and donors.has(donor) { donor } else { none }
 }
 
-pub fn Item.is_from(self, donors: Set<Int>) -> Bool { @donor_among(donors) is not none }
+pub inline fn Item.is_from(self, donors: Set<Int>) -> Bool { @donor_among(donors) is not none }
 
 pub type Stock {
   pub readonly items: List<Item>,
