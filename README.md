@@ -1,31 +1,80 @@
 # Donor machines for espresso repairs
 
-Decides which old espresso machines to strip, and which waiting repairs get their parts. It's a library with a small command, which prints the dismantling list, each part's destination, and the jobs still waiting with the reason for each. It also books those parts out, takes them back, and shelves what's left of an opened donor.
+This program is for a workshop that restores old espresso machines, whose parts are no longer made. Those parts have to come from its loose spares, or out of other old machines, called donors. A complete donor could be sold, so stripping one has a cost.
 
-    stet build
-    tmp/main examples/officina.json
+You list your repairs, spares and donors in one file. The program prints a sheet that says which donors to strip, where each part goes, and why the other repairs have to wait. It can then book those parts out, take them back, and shelve what's left of a donor. It's a library with a small command.
 
-That prints [examples/officina.txt](examples/officina.txt). With no file, it reads standard input. It exits with 1 for a mistake in the workshop, 2 for a wrong option or an unreadable file, and 3 if output was lost.
+## Try it
+Run these from this folder. They build the command, write a small workshop to tmp/shop.json, and print its sheet.
 
-## Booking and shelving parts
-| Command | What it does |
-|-|-|
-| `FILE --book ID` | Books out the parts that the sheet gives this repair, and prints what to pull. It may be repeated |
-| `FILE --book-all` | The same, for every repair that gets all its parts |
-| `FILE --return ID` | Puts a booked repair back at the end of `repairs`, and its parts at the end of `spares`. Each `--broken NUMBER` marks one more of them as broken |
-| `FILE --shelve SERIAL` | Moves what's left of an opened donor to the end of `spares`, and removes the donor |
-| `FILE --booked` | Lists the parts that are booked out, and changes nothing |
+```sh
+stet build
+cat > tmp/shop.json <<'END'
+{
+  "catalog": [
+    {"number": "PMP-A", "kind": "pump", "fits": [{"model": "Faema E61", "from": 1961, "to": 1974}]},
+    {"number": "BLR-11", "kind": "boiler", "fits": [{"model": "Faema E61", "from": 1961, "to": 1974}]}
+  ],
+  "repairs": [
+    {"id": "Villa", "serial": "FA-9004", "model": "Faema E61", "year": 1973,
+      "needs": ["pump"], "warranty": false, "price": 400},
+    {"id": "Rossi", "serial": "FA-3310", "model": "Faema E61", "year": 1963,
+      "needs": ["pump"], "warranty": true, "price": 300},
+    {"id": "Conti", "serial": "FA-7702", "model": "Faema E61", "year": 1970,
+      "needs": ["boiler"], "warranty": false, "price": 900}
+  ],
+  "spares": [{"number": "PMP-A"}],
+  "donors": [
+    {"serial": "FA-1042", "model": "Faema E61", "owner": "workshop", "condition": "complete",
+      "resale": 600, "parts": [{"number": "BLR-11"}]},
+    {"serial": "FA-5566", "model": "Faema E61", "owner": "workshop", "condition": "complete",
+      "resale": 1400, "parts": [{"number": "PMP-A"}]}
+  ]
+}
+END
+tmp/main tmp/shop.json
+```
 
-Booking marks each part `missing` where it was, opens its donor, and moves the repair to `booked`. It's refused if the next sheet would leave waiting a job that this one finishes, and the message names those jobs, so that you can book them too. Once a job is done you may delete its entry, which frees no part.
+```text
+Dismantling list
+  FA-1042, Faema E61: BREAK UP this complete machine, worth €600.00
+    #1 BLR-11 (boiler) -> Conti
 
-A return is refused as a whole if any of its parts, even a broken one, is `from` a machine that's now a customer's: a donor with that serial is marked as one, or a repair, booked or not, has that serial. The message gives each such part and its serial. To go on, put the part back on its machine and delete it from the booked entry, or delete its `from` if it really is yours. A machine that's no longer in the file, as a donor or a repair, can't be recognized.
+From the spares
+  #1 PMP-A (pump) -> Rossi
 
-Shelving moves each part that isn't `missing`, even a broken one, with its pieces just as they are. Parts that were booked out of that donor stay booked. It's refused if no donor has the serial, compared by letters and digits, or if the donor is complete or a customer's.
+Repairs that get all their parts
+  Rossi, Faema E61 1963, worth €300.00, warranty
+  Conti, Faema E61 1970, worth €900.00
 
-Booking, returning and shelving save FILE, indented, and print only after that. A refusal exits with 1 and leaves FILE untouched, and a failed save exits with 3. Mixing these options exits with 2, and so does giving `--return` or `--shelve` twice, or booking, returning or shelving without a real FILE.
+Still waiting
+  Villa, Faema E61 1973, worth €400.00
+    it would take breaking up FA-5566 (€1400.00), which isn't justified
+```
+
+Rossi is under warranty, and so gets the only spare pump. Conti pays more than FA-1042 would sell for, so that machine is broken up. Villa doesn't pay enough for FA-5566, and waits. `#1` means the first part in the list where it was entered, and on other sheets a `>` goes down into an assembly.
+
+Printing the sheet changes nothing. When you're ready to pull a repair's parts, book it:
+
+```sh
+tmp/main tmp/shop.json --book Conti
+```
+
+```text
+Dismantling list
+  FA-1042, Faema E61: BREAK UP this complete machine, worth €600.00
+    #1 BLR-11 (boiler) -> Conti
+
+From the spares
+  none
+
+Booked: Conti
+```
+
+That saves tmp/shop.json, so the next sheet knows that FA-1042 is opened and its boiler is gone. There's a larger workshop in [examples/officina.json](examples/officina.json), whose sheet is [examples/officina.txt](examples/officina.txt). Copy it before you book from it.
 
 ## What you enter
-One JSON file, like [examples/officina.json](examples/officina.json). Amounts are euros, with up to two decimals, as in `3200` or `3200.50`. One with more, such as `3.200`, is refused by its field's name, even in quotes or in a booked repair.
+The workshop is one JSON file, with these lists.
 
 | List | Each entry has |
 |-|-|
@@ -35,7 +84,11 @@ One JSON file, like [examples/officina.json](examples/officina.json). Amounts ar
 | `donors` | A `serial`, `model`, `owner` (`workshop` or `customer`), `condition` (`complete` or `opened`), `resale` value, and `parts` written like the spares |
 | `booked` | Written by booking: the `repair`, and its `parts` in the order of its needs. Each has the `part`, and the serial of the donor that it's `from`, which is left out for a spare |
 
+Amounts are euros, with up to two decimals, as in `3200` or `3200.50`. One with more, such as `3.200`, is refused by its field's name, even in quotes or in a booked repair.
+
 Price a warranty job at what leaving it undone would cost you. At 0 it still gets parts first, but it justifies breaking up no machine.
+
+A machine is a customer's if its `owner` says so, or if any repair, booked or not, has its serial. Serials are compared by their letters and digits, ignoring case. A customer's machine is never used as a donor, and the sheet lists it as set aside.
 
 ## How it decides
 - A job is worth its price plus its promise. Warranty jobs are served first, and then the others. Within each group, the job that's worth more goes first, then the one promised sooner, then the one entered first.
@@ -45,7 +98,41 @@ Price a warranty job at what leaving it undone would cost you. At 0 it still get
 - A choice is ruled out if any of its machines is worth as much as the repairs that it adds, even one that a warranty job needs. Breaking up more machines at a loss doesn't rescue such a choice.
 - If up to 14 complete donors have a wanted part, every combination is tried. With more, the choice is improved step by step, and the sheet says so. Each chosen machine still has to pay for itself, but a better choice may exist.
 - Machines can each be justified and still lose money together, so every group of the chosen ones has to pay too, unless a warranty job needs it. If up to 14 chosen machines are linked by jobs or parts, every group of them is tried. Among more, about 16,000 promising groups are tried, and then the one that would be best to keep whole if jobs, machines and parts could be divided. That weighs any number of machines at once, and finds the losing group when the jobs don't compete for parts and each part has one source.
-- **The limit that remains.** Where more than 14 chosen machines are linked, and their jobs do compete for parts or can get them from several machines, that estimate can be wrong. A group that loses money could then still be missed. Ruling that out could take trying every group, which doubles in time with each machine.
+
+**The limit that remains.** Where more than 14 chosen machines are linked, and their jobs do compete for parts or can get them from several machines, that estimate can be wrong. A group that loses money could then still be missed. Ruling that out could take trying every group, which doubles in time with each machine.
+
+## Commands
+| Command | What it does |
+|-|-|
+| `FILE` | It prints the sheet. With no FILE, it reads standard input. |
+| `FILE --book ID` | It books out the parts that the sheet gives this repair, and prints what to pull. The option may be repeated. |
+| `FILE --book-all` | It does the same for every repair that gets all its parts. |
+| `FILE --booked` | It lists the parts that are booked out, and changes nothing. |
+| `FILE --return ID` | It takes back a booked repair and its parts. Each `--broken NUMBER` marks one more of those parts as broken. |
+| `FILE --shelve SERIAL` | It moves what's left of an opened donor to the spares, and removes the donor. |
+
+Booking, returning and shelving save FILE, indented, and print only after that. If one is refused, none of it is done, and FILE is untouched.
+
+| Exit code | What it means |
+|-|-|
+| 1 | The workshop has a mistake, or a booking, a return or a shelving was refused. |
+| 2 | The file can't be read, or an option is wrong. That includes mixing the commands above, giving `--return` or `--shelve` twice, and having no real FILE to save. |
+| 3 | The save failed, or output was lost. |
+
+### Booking
+Booking takes the very parts that the sheet gives those repairs. It marks each one `missing` where it was, along with its pieces, and marks its donor `opened`. The repairs move to the end of `booked`, in the order that they're served. Once a job is done you may delete its entry. That frees no part, but its serial no longer marks that machine as a customer's.
+
+It's refused for an id that's unknown, still waiting or already booked. It's also refused if the next sheet would leave waiting a job that this one finishes. The message names those jobs, so to go on, book them too.
+
+### Returning
+A return puts the repair at the end of `repairs` and its parts at the end of `spares`, and changes no donor.
+
+It's refused if the repair isn't booked, or has too few parts with a number that's given as `--broken`. It's also refused if any of its parts, even a broken one, is `from` a machine that's now a customer's. The message gives each such part and its serial. To go on, put the part back on its machine and delete it from the booked entry, or delete its `from` if it really is yours. A machine that's no longer in the file, as a donor or a repair, can't be recognized.
+
+### Shelving
+Shelving moves each of the donor's parts that isn't `missing` to the end of `spares`, in order. Broken ones move too, and an assembly keeps its pieces just as they are. The donor's entry then goes, even if nothing was left. Its missing parts go with it, and so do their pieces, even if those are marked `good`. Parts that were booked out of it stay booked, and can still be returned.
+
+It's refused if no donor has the serial, or if the donor is complete or a customer's, even one with no parts left. If a customer's machine has become yours, you can go on once you set its `owner`, and delete any repair that has its serial, booked or not.
 
 ## How long it takes
 These are times for generated workshops, on one core.
@@ -94,7 +181,7 @@ fn make_room(json: Str) {
 }
 ```
 
-`plan.outcomes` has each repair's parts or its reason to wait, and `donors.render(shop, plan)` gives the sheet. `make_plan`, `book` and `book_all` take `exhaustive_up_to` to change the 14. Booking, returning and shelving touch no file: keep the workshop in the result's `after`. They fail with a `Refusal`, or a `Mistake` in the workshop.
+`plan.outcomes` has each repair's parts or its reason to wait, and `donors.render(shop, plan)` gives the sheet. `make_plan`, `book` and `book_all` take `exhaustive_up_to`, which changes the 14 complete donors among which every combination is tried. It doesn't change the 14 linked machines among which every group is tried. Booking, returning and shelving touch no file: keep the workshop in the result's `after`. They fail with a `Refusal`, or a `Mistake` in the workshop.
 
 ## What's proved, checked and tested
 The numbers are those of the rules in [NOTES.md](NOTES.md). Each proof covers the calls that return. That the planner finishes, and never panics, is only tested. A program that left every job waiting, or refused every workshop, would also pass the proofs. So it's only tested that jobs do get finished, and that valid workshops, bookings and returns are accepted.
