@@ -183,47 +183,62 @@ fn make_room(json: Str) {
 
 `plan.outcomes` has each repair's parts or its reason to wait, and `donors.render(shop, plan)` gives the sheet. `make_plan`, `book` and `book_all` take `exhaustive_up_to`, which changes the 14 complete donors among which every combination is tried. It doesn't change the 14 linked machines among which every group is tried. Booking, returning and shelving touch no file: keep the workshop in the result's `after`. They fail with a `Refusal`, or a `Mistake` in the workshop.
 
-## What's proved, checked and tested
-The numbers are those of the rules in [NOTES.md](NOTES.md). Each proof covers the calls that return. That the planner finishes, and never panics, is only tested. A program that left every job waiting, or refused every workshop, would also pass the proofs. So it's only tested that jobs do get finished, and that valid workshops, bookings and returns are accepted.
+## What's proved, and what's only tested
+Each rule below has one of these three marks.
+- **Proved** means that it holds for every input, on each call that returns.
+- **Checked** means that the program tests its own answer on every call, and it's proved that no answer that breaks the rule gets through. A bad plan would stop the program with a panic.
+- **Only tested** means that it has held on examples and on randomly drawn workshops.
 
-**Checked on every call, by a proved check.** Before a plan is returned, it's checked against what was entered, and the program panics if the check fails. It's proved that no plan skips the check, and that a plan passes exactly when it keeps these rules, which [src/rules.stet](src/rules.stet) states apart from the check's code:
-- No part is used twice, or along with an assembly that it's in (1).
-- Each part is there, works along with all its pieces, and is listed for the need's kind and the machine's model and year (2).
-- No part is from a donor that's marked as a customer's, or has the serial of a repair, booked or not (3). Serials are proved to be compared by their letters and the digits 0 to 9. Ignoring case is left to Stet's Unicode library, and only tested here.
-- Each repair gets a part for every need, or gets nothing (4).
-- No part is from a complete machine while a spare or an opened donor has a free one that fits (7).
+A program that left every job waiting, or refused every workshop, would also pass the proofs. So it's only tested that jobs do get finished, that valid workshops, bookings and returns are accepted, and that the planner finishes without a panic.
 
-**Which machines are broken up.** The rules below are proved, whether or not every combination is tried. But the proofs trust the code that works out what a job is worth and which jobs a set of donors would finish, and that code is only tested.
-- The chosen machines finish every warranty job that would be finished with no paying jobs (5). That the paying jobs are correctly left out for this comparison is only tested.
-- Each chosen machine is worth less than the finished repairs that would wait without it (6). One repair can count toward several machines, so it's only tested that they also pay as a group.
-- If a waiting job's reason is that certain donors aren't justified or are ruled out, then breaking those up too would finish it. It's only tested that they really are unjustified or ruled out, and that each reason is given to the right repair.
+### The rules that must always hold
+The numbers are those in [NOTES.md](NOTES.md), which gives each rule in full.
 
-That the plan then finishes just those jobs, and leaves the other machines whole, is checked on every call. That check is only tested.
+| | Rule | Mark | What's still only tested |
+|-|-|-|-|
+| 1 | No part is used twice, or along with an assembly that it's in. | Checked | |
+| 2 | A repair only gets parts that are there, that work and that fit. | Checked | |
+| 3 | A plan takes nothing from a customer's machine. | Checked | Ignoring case in serials is left to Stet's Unicode library. |
+| 3 | A return or a shelving leaves customers' machines untouched, and moves no part of one to the spares. | Proved | A return relies on booking having recorded the right `from`. |
+| 4 | A repair gets a part for every need, or gets nothing. | Checked | |
+| 5 | A warranty job never waits because of a paying job. | Proved of the choice of machines | The proof trusts the code that leaves out the paying jobs. See also the paragraph below. |
+| 6 | Each machine that's broken up is worth less than the repairs that it adds. | Proved of the choice of machines | One repair can count toward several machines, so the proof doesn't show that they pay as a group. See also the paragraph below. |
+| 7 | No part is pulled from a complete machine while a spare or an opened donor has a free one. | Checked | |
+| 8 | Booking, returning and shelving never lose or copy a part. | Proved | The proof counts the parts of each number, with their pieces unless the assembly is `missing`. It doesn't show that a booking or a return puts each in the right place. |
+| 9 | Booking some jobs never makes another wait. | Checked on `--book`, which is refused otherwise | `--book-all` has no check, since it books every finished job. |
+| 10 | The file is only written by Stet's all-or-nothing update, and a change is only printed once it's saved. | Proved | The proof doesn't show that a refusal, a crash or a second run at the same time does the file no harm. |
+| 10 | The new text opens as the new workshop. | Checked, and refused otherwise | The proof doesn't show that the checked text is what's saved. |
+| 11 | Shelving never changes the condition of a part or a piece. | Proved | |
+| 12 | No amount that's written with more than two decimals is used. | Only tested | |
 
-**Order and lists.** It's proved that the serving order has each repair once, with the warranty jobs first. The order within each group, and that parts are handed out in that order, are only tested. It's also proved that `plan.transfers()` lists just the plan's parts, each with its repair and need.
+The proofs of rules 5 and 6 hold whether or not every combination is tried. But they trust the code that works out what a job is worth, and which jobs a set of donors would finish. A check on every call sees that the plan then follows the choice. That code and that check are only tested.
 
-**Booking and returning.**
-- It's proved that they leave as many parts of each number as there were, over the spares, the donors and the booked repairs together (8). Pieces count too, unless their assembly is `missing`. It's only tested that the right parts go to the right repair, that no repair is lost, and that the right things are marked `broken` or `opened`.
-- It's proved that a repair is never returned while it holds a part that's `from` a customer's machine, that a return leaves customers' machines untouched (3), and that it's only refused for a customer's part if it has one. It's only tested that the message names the right parts, and that booking records the right `from`.
-- That no other job is made to wait (9) is checked on every `--book`, by making the next plan. It's proved that a booking only succeeds if that plan finishes every job that the first one did, apart from those that you named. It's only tested that the named ones are booked, and that `--book-all` books every finished job.
+### Other things that are proved
+- The serving order has each repair once, with the warranty jobs first.
+- If a job's reason is that certain donors aren't justified or are ruled out, then breaking those up too would finish it. This trusts the same code as rules 5 and 6.
+- `plan.transfers()` lists just the plan's parts, each with its repair and need.
+- Apart from ignoring case, serials are compared by their letters and the digits 0 to 9.
+- A return is only refused for a customer's part if it has one.
+- Shelving removes a donor with that serial, and puts its parts that weren't missing after the spares, in order. Nothing else changes, and no complete machine is touched.
+- In a valid workshop, shelving is only refused if no donor has the serial, or that donor is complete or a customer's.
 
-Bookings are compared with a model on the 2,860 workshops below, and 1,200 of those go through runs of bookings and returns.
+### Other things that are only tested
+- Jobs are served in the right order within each group, and just those that can be finished are.
+- When every combination is tried, no choice that the rules allow gains more.
+- No group of machines is broken up at a loss unless a warranty job needs it, within the limit given above.
+- No assembly is spoiled while another free part would spare it.
+- Each waiting job is given the right reason, and donors that are called unjustified or ruled out really are.
+- The shortcuts, which skip searches and choices that can't succeed, change no answer.
+- Booking and returning move just the right repairs, lose none, and mark the right things `broken` or `opened`.
+- Shelving leaves the same jobs finished.
+- A saved file stays as it was written, apart from the change.
+- The file is read correctly, and all that's printed is right, including the messages and the exit codes.
 
-**Shelving.** These are proved of the new workshop:
-- A donor with that serial is gone, and its parts that weren't missing follow the spares in order, each exactly as it was, with its pieces. Nothing else changes (11), and there are as many parts of each number as before (8). A `missing` assembly's pieces aren't counted: they're deleted with the donor, even if they're marked `good`.
-- Every customer's machine and every complete one is still there, untouched (3 and 6).
-- A `Refusal` only comes if no donor has the serial, or that donor is complete or a customer's.
+### How it's tested
+`stet prove` proves the claims, and `stet test --scripts` runs the tests.
 
-It's only tested that the printed serial and positions are right. On 1,200 workshops, shelving is compared with a model, and tested to leave the same jobs finished.
+Plans, reasons and bookings are compared with slow, plain models on 2,860 drawn workshops, and each sheet is read back and compared with its plan. Of those workshops, 2,800 have up to 12 repairs and 9 donors, so the model can try every choice of machines. The other 60 have 24 repairs and 28 donors, but no assemblies. Runs of bookings, returns and shelvings are tried on 1,200 of them.
 
-**Saving (10).** The new text is read back before every save, and it's proved to be refused unless it opens as the new workshop. It's also proved that the command only writes through Stet's all-or-nothing update, and prints a booking, a return or a shelving only once that has succeeded. It's only tested that the checked text is what's saved, that the rest of the file stays as it was written, and that a refusal, a crash or a second run at the same time does the file no harm.
+The tests look for losing groups in another 242 workshops of about 15 to 50 donors. The search for parts is run with and without the price shortcut on 1,500 stocks. Sixty workshops that are shaped like the first and third in the table of times are planned under a time limit, and compared with models of their own. Every amount in 100 workshops is tried with too many decimals.
 
-**Only tested,** against a slow model on 2,860 drawn workshops: which jobs are finished, rules 5, 6 and 7 for the whole plan, that no other free part would spare an assembly, and every reason for waiting. Each printed sheet is read back and compared with its plan. Of those workshops:
-- 2,800 have up to 12 repairs, 9 donors and three models. On these it's also tested that no allowed choice gains more than the one found by trying every combination, and that no group of machines is broken up at a loss unless a warranty job needs it.
-- 60 have 24 repairs, 28 donors and three models, but no assemblies.
-
-On another 210 workshops of 15 to 40 donors, in which each part has just one source, it's tested that no group is broken up at a loss. On 32 more, it's tested that a close group of up to 7 machines isn't, when it's linked to as many as 36 that pay.
-
-**Shortcuts.** Estimated prices let the planner skip searches for parts and choices of machines that can't succeed. That this changes no answer is only tested: the search for parts is run with and without them on 1,500 stocks, and the ceiling on a choice's gain is compared with the model on the 2,800 workshops. Another 60, shaped like the first and third in the table of times, are planned under a limit and compared with models of their own.
-
-That an amount with over two decimals is refused (12) is tested on every amount of 100 drawn workshops. The rest of reading the file, and the exit codes, are tested by examples. One script plans and books 300 repairs with 100 donors and shelves 10,000 parts, and another runs the example above from a separate project.
+The scripts in test/ run both examples on this page. They also plan and book 300 repairs with 100 donors, and shelve 10,000 parts.
